@@ -16,3 +16,8 @@ pub fn Spot.point_in(self, group: Group) -> Point { Point { x: @x, y: @y, group 
 pub fn members(all: [Point], group: Group?) -> List<Point> {
   all.filter(point => group is none or group == point.group)
 }
+
+// Stops at the edge of the plot.
+pub fn Spot.moved(self, right: Int, up: Int) -> Spot {
+  Spot { x: (@x + right).clamp(0, max_coordinate), y: (@y + up).clamp(0, max_coordinate) }
+}

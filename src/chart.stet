@@ -1,0 +1,68 @@
+// Draws the scatter plot.
+import extra/tui { Color, Frame, Style }
+import ./app { App }
+import ./grid { Grid, Pile }
+import ./look
+import ./points { Coordinate, Group }
+
+// The room that the axes take, to the left of the plot and below it.
+pub const axis_columns = 4
+pub const axis_rows = 1
+
+const ticks: [Coordinate; 5] = [0, 25, 50, 75, 100]
+
+// The plot has its own dark background, so that it reads the same on a light terminal.
+const paper: Color = :numbered(233)
+const ink: Color = :numbered(231)
+const faint_ink: Color = :numbered(239)
+
+type Cell { glyph: Text = " ", style: Style = Style { background: paper } }
+
+fn Cell.draw(edit self, glyph: Str, color: Color, bold: Bool = false) {
+  @glyph = glyph
+  @style = Style { background: @style.background, color, bold }
+}
+
+fn ink_of(group: Group?) -> Color {
+  if group is some(one) { look.color(one) } else { ink }
+}
+
+pub fn draw(edit frame: Frame, area: Grid, state: App) {
+  var cells = List.filled(area.columns * area.rows, Cell {})
+  for x in ticks {
+    for y in ticks { cells[area.cell_of(x, y)].draw("·", faint_ink) }
+  }
+
+  for at, pile in area.piles(state.data()) {
+    if pile.count > 0 {
+      cells[at].draw(pile_glyph(pile), ink_of(pile.group), bold: true)
+    }
+  }
+
+  cells[area.cell_of(state.cursor.x, state.cursor.y)].show_cursor()
+  for at, cell in cells {
+    (column, row) = (at % area.columns, at / area.columns)
+    frame.put(axis_columns + column, area.rows - 1 - row, cell.glyph, cell.style)
+  }
+
+  draw_axes(edit frame, area)
+}
+
+fn Cell.show_cursor(edit self) {
+  @style = Style { color: ink, background: paper, reverse: true }
+}
+
+fn pile_glyph(pile: Pile) -> Text {
+  if pile.count == 1 and pile.group is some(group) { return look.mark(group) }
+  if pile.count <= 9 { "{pile.count}" } else { "#" }
+}
+
+fn draw_axes(edit frame: Frame, area: Grid) {
+  for row in 0..area.rows { frame.put(axis_columns - 1, row, "│", look.muted) }
+  frame.put(axis_columns - 1, area.rows, "└" + "─".repeat(area.columns), look.muted)
+  for tick in ticks {
+    label = "{tick}"
+    frame.put(0, area.rows - 1 - area.row_of(tick), "{label.pad_start(3)}┤", look.muted)
+    frame.put(axis_columns + area.column_of(tick) + 1 - label.size, area.rows, label, look.muted)
+  }
+}

@@ -1,0 +1,37 @@
+// What each key does.
+import extra/tui { Key, Mods }
+import ./app { App }
+
+const stride = 5
+
+// Returns how far a key moves to the right and up. With Shift, that's one unit.
+fn movement(key: Key, mods: Mods) -> (Int, Int)? {
+  step = if mods.has_shift or key is :char('A'..='Z') { 1 } else { stride }
+  match key {
+    :left | :char('h' | 'H') => (-step, 0)
+    :down | :char('j' | 'J') => (0, -step)
+    :up | :char('k' | 'K') => (0, step)
+    :right | :char('l' | 'L') => (step, 0)
+    else => none
+  }
+}
+
+// Returns false if the key means nothing here.
+pub fn press(edit state: App, key: Key, mods: Mods) -> Bool {
+  if mods is not :plain | :shift { return false }
+  if movement(key, mods) is some((right, up)) {
+    state.move(right, up)
+    return true
+  }
+
+  match key {
+    :char(' ') => state.place()
+    :char('1') => state.group = :blue
+    :char('2') => state.group = :orange
+    :char('3') => state.group = :green
+    :char('4') => state.group = :pink
+    else => return false
+  }
+
+  true
+}

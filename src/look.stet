@@ -1,0 +1,21 @@
+// The colors and marks that the plot and the sidebar share.
+import extra/tui { Color, Style }
+import ./points { Group }
+
+// Each group has a shape too, for those who can't tell the colors apart.
+pub table mark(group: Group) -> Str {
+  :blue   => "●"
+  :orange => "▲"
+  :green  => "■"
+  :pink   => "◆"
+}
+
+pub table color(group: Group) -> Color {
+  :blue   => :numbered(39)
+  :orange => :numbered(208)
+  :green  => :numbered(41)
+  :pink   => :numbered(205)
+}
+
+pub const muted = Style { dim: true }
+pub const strong = Style { bold: true }
