@@ -2,14 +2,19 @@
 import extra/tui { Color, Frame, Style }
 import ./app { App }
 import ./grid { Grid, Pile }
+import ./line
 import ./look
-import ./points { Coordinate, Group }
+import ./points { Coordinate, Group, Point }
+import ./stats
 
 // The room that the axes take, to the left of the plot and below it.
 pub const axis_columns = 4
 pub const axis_rows = 1
 
 const ticks: [Coordinate; 5] = [0, 25, 50, 75, 100]
+
+// How far a group's line reaches past its points. The overall line crosses the whole plot.
+const line_overhang = 8
 
 // The plot has its own dark background, so that it reads the same on a light terminal.
 const paper: Color = :numbered(233)
@@ -33,6 +38,7 @@ pub fn draw(edit frame: Frame, area: Grid, state: App) {
     for y in ticks { cells[area.cell_of(x, y)].draw("·", faint_ink) }
   }
 
+  draw_fits(edit cells, area, state.data())
   for at, pile in area.piles(state.data()) {
     if pile.count > 0 {
       cells[at].draw(pile_glyph(pile), ink_of(pile.group), bold: true)
@@ -46,6 +52,31 @@ pub fn draw(edit frame: Frame, area: Grid, state: App) {
   }
 
   draw_axes(edit frame, area)
+}
+
+// Draws each group's line and the overall one, and then their means on top.
+fn draw_fits(edit cells: [Cell], area: Grid, data: [Point]) {
+  var means = List<(Size, Color)>()
+  for group in Group.all.map(group => some(group)) + [none] {
+    members = points.members(data, group)
+    totals = stats.sums(members)
+    center = totals.center() else continue
+    means.push((area.cell_of(center.x, center.y), ink_of(group)))
+
+    fit = line.fitted(totals) else continue
+    (left, right) = if group is none { (0, points.max_coordinate) } else { x_range(members) }
+    for at, dots in fit.dots(area, F64(left - line_overhang), F64(right + line_overhang)) {
+      if dots != 0 { cells[at].draw(line.braille(dots), ink_of(group)) }
+    }
+  }
+
+  for (at, color) in means { cells[at].draw("✚", color, bold: true) }
+}
+
+fn x_range(members: [Point]) -> (Int, Int) {
+  xs = members.map(point => point.x)
+  (some(left), some(right)) = (xs.min(), xs.max()) else panic("a group with a line has points")
+  (left, right)
 }
 
 fn Cell.show_cursor(edit self) {

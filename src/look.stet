@@ -1,5 +1,5 @@
 // The colors and marks that the plot and the sidebar share.
-import extra/tui { Color, Style }
+import extra/tui { Color, Run, Style }
 import ./points { Group }
 
 // Each group has a shape too, for those who can't tell the colors apart.
@@ -15,6 +15,10 @@ pub table color(group: Group) -> Color {
   :orange => :numbered(208)
   :green  => :numbered(41)
   :pink   => :numbered(205)
+}
+
+pub fn label(group: Group) -> Run {
+  Run { text: "{mark(group)} {group.name}", style: Style { color: color(group) } }
 }
 
 pub const muted = Style { dim: true }

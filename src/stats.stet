@@ -1,6 +1,6 @@
 // Means, the least-squares slope and Pearson's correlation, worked out in whole numbers.
 import ./exact { Exact }
-import ./points { Point }
+import ./points { Coordinate, Point, Spot }
 
 // The totals that every statistic comes from. They're wide enough for any list of points.
 pub data Sums { count: i128, x: i128, y: i128, xx: i128, xy: i128, yy: i128 }
@@ -33,6 +33,12 @@ pub fn Sums.mean_x(self) -> Exact? {
 
 pub fn Sums.mean_y(self) -> Exact? {
   if @count > 0 { exact.ratio(@y, @count) } else { none }
+}
+
+// Returns the spot that's nearest to the mean.
+pub fn Sums.center(self) -> Spot? {
+  if @count <= 0 { return none }
+  Spot { x: Coordinate((@x + @count / 2) / @count), y: Coordinate((@y + @count / 2) / @count) }
 }
 
 pub fn Sums.slope(self) -> Exact? {

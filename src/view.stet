@@ -1,11 +1,12 @@
 // The layout of the screen.
 import extra/term_ui as ui
-import extra/tui { Run, Style }
+import extra/tui { Run }
 import ./app { App }
 import ./chart
 import ./grid { Grid }
 import ./keys
 import ./look
+import ./sidebar
 
 const sidebar_columns = 34
 const footer_rows = 2
@@ -28,6 +29,7 @@ fn workspace(state: App, area: Grid) {
   ui.row(height: :fill, gap: 1, () => {
     width = area.columns + chart.axis_columns
     ui.canvas(width: :fixed(width), (edit frame) => chart.draw(edit frame, area, state))
+    sidebar.show(state)
   })
 
   status_line(state, area)
@@ -35,11 +37,11 @@ fn workspace(state: App, area: Grid) {
 }
 
 fn status_line(state: App, area: Grid) {
-  (cursor, group) = (state.cursor, state.group)
+  cursor = state.cursor
   cell = area.cell_of(cursor.x, cursor.y)
   count = state.data().count(point => area.cell_of(point.x, point.y) == cell)
   var runs: List<Run> = [
-    Run { text: "{look.mark(group)} {group.name}", style: Style { color: look.color(group) } },
+    look.label(state.group),
     Run { text: "  ({cursor.x}, {cursor.y})", style: look.strong },
   ]
 

@@ -41,3 +41,30 @@ test "a screen of any size can be drawn" (columns: u8, rows: u8) {
 }
 
 test "a tiny window says what to do" { expect screen_after("", (40, 4)).contains("larger") }
+
+test "one stray point turns the overall trend, and leaves its neighbors' alone" {
+  rising = "hj lk lk "
+  expect screen_after(rising).contains("all    n 3  mean 50.0, 50.0")
+  expect screen_after(rising).count("slope +1.000  r +1.000") == 2
+  spoiled = screen_after(rising + "2" + "lj".repeat(11) + " ")
+  expect spoiled.contains("slope -0.948  r -0.948") and spoiled.count("slope +1.000") == 1
+}
+
+test "what's undefined is shown as undefined, and has no line" {
+  expect screen_after("").contains("n 0  mean undefined")
+  screen = screen_after(each("", " ", "   ", " kk kk "))
+  expect screen.contains("slope undefined  r undefined")
+  expect not screen.char_list().any(glyph => glyph is '⠁'..='⣿')
+}
+
+test "a row of points has a flat line across the plot, and its mean is marked" {
+  screen = screen_after(" llll ")
+  expect screen.contains("slope 0.000  r undefined")
+  expect glyph_at(screen, 0, 50) == '⠒' and glyph_at(screen, 100, 50) == '⠒'
+  expect glyph_at(screen, 60, 50) == '✚'
+}
+
+test "a steep line has no gaps" {
+  screen = screen_after("j".repeat(10) + " L" + "k".repeat(20) + " ")
+  for y in 0..=100 by 5 { expect glyph_at(screen, 50, y) is '⠁'..='⣿' | '●' | '✚' }
+}
