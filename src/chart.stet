@@ -38,6 +38,7 @@ pub fn draw(edit frame: Frame, area: Grid, state: App) {
     for y in ticks { cells[area.cell_of(x, y)].draw("·", faint_ink) }
   }
 
+  draw_brush(edit cells, area, state)
   draw_fits(edit cells, area, state.data())
   for at, pile in area.piles(state.data()) {
     if pile.count > 0 {
@@ -52,6 +53,14 @@ pub fn draw(edit frame: Frame, area: Grid, state: App) {
   }
 
   draw_axes(edit frame, area)
+}
+
+fn draw_brush(edit cells: [Cell], area: Grid, state: App) {
+  edge = points.Offset { x: F64(state.brush.radius), y: 0.0 }
+  for degrees in 0..360 by 15 {
+    spot = state.cursor.plus(edge.turned(F64(degrees).to_radians())) else continue
+    cells[area.cell_of(spot.x, spot.y)].draw("·", look.color(state.group))
+  }
 }
 
 // Draws each group's line and the overall one, and then their means on top.

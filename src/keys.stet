@@ -19,6 +19,7 @@ fn movement(key: Key, mods: Mods) -> (Int, Int)? {
 // Returns false if the key means nothing here.
 pub fn press(edit state: App, key: Key, mods: Mods) -> Bool {
   if mods is not :plain | :shift { return false }
+  state.notice.clear()
   if movement(key, mods) is some((right, up)) {
     state.move(right, up)
     return true
@@ -26,6 +27,14 @@ pub fn press(edit state: App, key: Key, mods: Mods) -> Bool {
 
   match key {
     :char(' ') => state.place()
+    :char('s') => state.toggle_spray()
+    :escape => state.stop_spraying()
+    :char('c') => state.stamp()
+    :char('v') => state.brush.next_shape()
+    :char('[') => state.brush.shrink()
+    :char(']') => state.brush.grow()
+    :char('x') => state.erase_nearest()
+    :char('X') => state.erase_under_brush()
     :char('1') => state.group = :blue
     :char('2') => state.group = :orange
     :char('3') => state.group = :green

@@ -31,7 +31,7 @@ fn run_on_screen(edit app: App) -> ui.Ending {
 
 fn main() -> u8 {
   _ = cli.read<Options>("drawdata") catch e { return cli.report(e) }
-  var app = App.new()
+  var app = App.new(seed: Random.below(1 << 32))
   ending = run_on_screen(edit app) catch e {
     return io.report(1, "drawdata: can't use the terminal: {e}")
   }

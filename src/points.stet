@@ -21,3 +21,23 @@ pub fn members(all: [Point], group: Group?) -> List<Point> {
 pub fn Spot.moved(self, right: Int, up: Int) -> Spot {
   Spot { x: (@x + right).clamp(0, max_coordinate), y: (@y + up).clamp(0, max_coordinate) }
 }
+
+pub fn Spot.squared_distance(self, point: Point) -> Int {
+  (point.x - @x) * (point.x - @x) + (point.y - @y) * (point.y - @y)
+}
+
+// A step from a spot, which hasn't been rounded yet.
+pub data Offset { x: F64, y: F64 }
+
+// Turns counterclockwise.
+pub fn Offset.turned(self, radians: F64) -> Offset {
+  (sin, cos) = (radians.sin(), radians.cos())
+  Offset { x: @x * cos - @y * sin, y: @x * sin + @y * cos }
+}
+
+// Rounds to whole numbers, and returns none if that's off the plot.
+pub fn Spot.plus(self, offset: Offset) -> Spot? {
+  right = try offset.x.round().to_int(-max_coordinate, max_coordinate)
+  up = try offset.y.round().to_int(-max_coordinate, max_coordinate)
+  Spot { x: try Coordinate.of(@x + right), y: try Coordinate.of(@y + up) }
+}

@@ -33,16 +33,22 @@ fn workspace(state: App, area: Grid) {
   })
 
   status_line(state, area)
-  ui.label("Arrows move  Space point  1-4 group  q quit", style: look.muted)
+  ui.label(
+    "Arrows move  Space point  s spray  c cloud  x erase  1-4 group  q quit",
+    style: look.muted,
+  )
 }
 
 fn status_line(state: App, area: Grid) {
+  if not state.notice.is_empty() { return ui.label(state.notice, style: look.strong) }
+
   cursor = state.cursor
   cell = area.cell_of(cursor.x, cursor.y)
   count = state.data().count(point => area.cell_of(point.x, point.y) == cell)
   var runs: List<Run> = [
     look.label(state.group),
     Run { text: "  ({cursor.x}, {cursor.y})", style: look.strong },
+    Run { text: "  {tool_name(state)}" },
   ]
 
   if count > 0 {
@@ -50,4 +56,9 @@ fn status_line(state: App, area: Grid) {
   }
 
   ui.styled_text(runs, wraps: false)
+}
+
+fn tool_name(state: App) -> Text {
+  if state.is_spraying { return "SPRAYING until s" }
+  "brush {state.brush.radius}, {state.brush.shape.name} cloud"
 }

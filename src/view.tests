@@ -1,5 +1,7 @@
 // A Session runs the view with no terminal.
 import extra/tui { Frame }
+import ./helpers { at }
+import ./points { Point }
 
 fn type_keys(edit state: App, typed: Str, size: (Int, Int) = (80, 24)) -> Frame {
   var session = ui.Session.new(size)
@@ -8,8 +10,14 @@ fn type_keys(edit state: App, typed: Str, size: (Int, Int) = (80, 24)) -> Frame 
 }
 
 fn screen_after(typed: Str, size: (Int, Int) = (80, 24)) -> Text {
-  var state = App.new()
+  var state = App.new(seed: 1)
   type_keys(edit state, typed, size).text()
+}
+
+fn data_after(typed: Str) -> List<Point> {
+  var state = App.new(seed: 1)
+  _ = type_keys(edit state, typed)
+  state.data()
 }
 
 // Returns what's drawn for a spot. At 80 by 24, a cell is 2.5 units wide and 5 tall.
@@ -67,4 +75,24 @@ test "a row of points has a flat line across the plot, and its mean is marked" {
 test "a steep line has no gaps" {
   screen = screen_after("j".repeat(10) + " L" + "k".repeat(20) + " ")
   for y in 0..=100 by 5 { expect glyph_at(screen, 50, y) is '⠁'..='⣿' | '●' | '✚' }
+}
+
+test "the spray follows the cursor until it's turned off" {
+  expect data_after("sll" + each("s", "\x1b") + "ll").size == 9
+  expect screen_after("s").contains("SPRAYING")
+}
+
+test "c stamps a cloud in the chosen group" {
+  expect data_after("3c").map(point => point.group) == List.filled(15, points.Group.green)
+}
+
+test "the brush's size has ends, and its shapes go round" {
+  expect screen_after("[[[[v").contains("brush 5, falling cloud")
+  expect screen_after("]]]]]]]]vvvvv").contains("brush 40, rising cloud")
+}
+
+test "x erases one point of a stack, and X all that are under the brush" {
+  expect data_after("   x") == at([(50, 50), (50, 50)])
+  expect data_after(" llll l X") == at([(50, 50)])
+  expect screen_after(" llllx").contains("no point under the brush")
 }
