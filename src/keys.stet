@@ -35,6 +35,9 @@ pub fn press(edit state: App, key: Key, mods: Mods) -> Bool {
     :char(']') => state.brush.grow()
     :char('x') => state.erase_nearest()
     :char('X') => state.erase_under_brush()
+    :char('C') => state.clear()
+    :char('u') => state.undo()
+    :char('U') => state.redo()
     :char('1') => state.group = :blue
     :char('2') => state.group = :orange
     :char('3') => state.group = :green

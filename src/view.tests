@@ -96,3 +96,10 @@ test "x erases one point of a stack, and X all that are under the brush" {
   expect data_after(" llll l X") == at([(50, 50)])
   expect screen_after(" llllx").contains("no point under the brush")
 }
+
+test "each edit can be undone and redone" {
+  key = each(" ", "c", "s", "x", "X", "C")
+  expect data_after("c{key}") != data_after("c")
+  expect data_after("c{key}u") == data_after("c")
+  expect data_after("c{key}uU") == data_after("c{key}")
+}
