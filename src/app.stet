@@ -2,9 +2,12 @@
 import random { Rng }
 import ./brush { Brush }
 import ./history { History }
+import ./hold { Hold, Reshape }
 import ./points { Group, Point, Spot }
 
 const nothing_in_reach = "There's no point under the brush."
+
+pub type Selection = nearest | under_brush | group | everything
 
 pub type App {
   pub readonly cursor: Spot = Spot { x: 50, y: 50 },
@@ -15,6 +18,8 @@ pub type App {
   pub readonly is_spraying: Bool = false,
   // What the last key has to tell the student.
   pub notice: Text = "",
+  // The points in hand. The history gets one step for them, when they're put down.
+  pub readonly held: Hold? = none,
   history: History = History.new(),
   rng: Rng,
 }
@@ -22,9 +27,17 @@ pub type App {
 pub fn App.new(seed: Int) -> App { App { rng: random.new(seed) } }
 
 // The points as the student sees them now.
-pub fn App.data(self) -> [Point] { @history.current }
+pub fn App.data(self) -> [Point] {
+  if @held is some(held) { held.data } else { @history.current }
+}
 
 pub fn App.move(edit self, right: Int, up: Int) {
+  if edit @held is some(held) {
+    held.drag(right, up)
+    @cursor = held.pivot
+    return
+  }
+
   @cursor = @cursor.moved(right, up)
   if @is_spraying { @spray() }
 }
@@ -65,3 +78,36 @@ pub fn App.undo(edit self) {
 pub fn App.redo(edit self) {
   if not @history.redo() { @notice = "There's nothing to redo." }
 }
+
+pub fn App.pick_up(edit self, selection: Selection) {
+  data = @history.current
+  nearest = @brush.nearest(@cursor, data)
+  @held = hold.pick_up(data, at => match selection {
+    :nearest => nearest == at
+    :under_brush => @brush.covers(@cursor, data[at])
+    :group => data[at].group == @group
+    :everything => true
+  })
+
+  if @held is some(held) {
+    @cursor = held.pivot
+    @is_spraying = false
+  } else {
+    @notice = match selection {
+      :nearest | :under_brush => nothing_in_reach
+      :group => "There are no {@group.name} points. Choose a group with 1 to 4."
+      :everything => "There are no points yet."
+    }
+  }
+}
+
+pub fn App.reshape(edit self, change: Reshape) {
+  edit held = @held else return
+  if not held.reshape(change) { @notice = "That would push a point off the plot." }
+}
+
+pub fn App.put_down(edit self) {
+  if @held.take() is some(held) { @history.set(held.data) }
+}
+
+pub fn App.put_back(edit self) { @held = none }

@@ -38,11 +38,19 @@ pub fn draw(edit frame: Frame, area: Grid, state: App) {
     for y in ticks { cells[area.cell_of(x, y)].draw("·", faint_ink) }
   }
 
-  draw_brush(edit cells, area, state)
+  if state.held is none { draw_brush(edit cells, area, state) }
   draw_fits(edit cells, area, state.data())
   for at, pile in area.piles(state.data()) {
     if pile.count > 0 {
       cells[at].draw(pile_glyph(pile), ink_of(pile.group), bold: true)
+    }
+  }
+
+  if state.held is some(held) {
+    for at, point in held.data {
+      if held.holds(at) {
+        cells[area.cell_of(point.x, point.y)].style.background = faint_ink
+      }
     }
   }
 

@@ -25,6 +25,30 @@ pub fn press(edit state: App, key: Key, mods: Mods) -> Bool {
     return true
   }
 
+  if state.held is none {
+    press_to_draw(edit state, key)
+  } else {
+    press_while_holding(edit state, key)
+  }
+}
+
+fn press_while_holding(edit state: App, key: Key) -> Bool {
+  match key {
+    :char('r') => state.reshape(:turn_left)
+    :char('R') => state.reshape(:turn_right)
+    :char('w') => state.reshape(:wider)
+    :char('W') => state.reshape(:narrower)
+    :char('t') => state.reshape(:taller)
+    :char('T') => state.reshape(:shorter)
+    :enter | :char(' ') => state.put_down()
+    :escape | :char('u') => state.put_back()
+    else => return false
+  }
+
+  true
+}
+
+fn press_to_draw(edit state: App, key: Key) -> Bool {
   match key {
     :char(' ') => state.place()
     :char('s') => state.toggle_spray()
@@ -38,6 +62,10 @@ pub fn press(edit state: App, key: Key, mods: Mods) -> Bool {
     :char('C') => state.clear()
     :char('u') => state.undo()
     :char('U') => state.redo()
+    :char('d') | :enter => state.pick_up(:nearest)
+    :char('b') => state.pick_up(:under_brush)
+    :char('g') => state.pick_up(:group)
+    :char('a') => state.pick_up(:everything)
     :char('1') => state.group = :blue
     :char('2') => state.group = :orange
     :char('3') => state.group = :green

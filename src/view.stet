@@ -11,6 +11,9 @@ import ./sidebar
 const sidebar_columns = 34
 const footer_rows = 2
 
+const drawing_keys = "Space point  s spray  c cloud  d/b/g/a pick up  x erase  1-4 group  q quit"
+const holding_keys = "Arrows drag  r/R turn  w/W width  t/T height  Enter put down  Esc put back"
+
 // This runs several times for each key, so it changes the state only inside a handler.
 pub fn show(edit state: App) {
   ui.on_event(event => event is :key(key, mods) and keys.press(edit state, key, mods))
@@ -33,10 +36,7 @@ fn workspace(state: App, area: Grid) {
   })
 
   status_line(state, area)
-  ui.label(
-    "Arrows move  Space point  s spray  c cloud  x erase  1-4 group  q quit",
-    style: look.muted,
-  )
+  ui.label(if state.held is none { drawing_keys } else { holding_keys }, style: look.muted)
 }
 
 fn status_line(state: App, area: Grid) {
@@ -59,6 +59,7 @@ fn status_line(state: App, area: Grid) {
 }
 
 fn tool_name(state: App) -> Text {
+  if state.held is some(held) { return "HOLDING {held.count()}" }
   if state.is_spraying { return "SPRAYING until s" }
   "brush {state.brush.radius}, {state.brush.shape.name} cloud"
 }

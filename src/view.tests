@@ -103,3 +103,30 @@ test "each edit can be undone and redone" {
   expect data_after("c{key}u") == data_after("c")
   expect data_after("c{key}uU") == data_after("c{key}")
 }
+
+test "each way of picking up takes its own points" {
+  scene = "  2l 1llll hhhhh"
+  expect data_after("{scene}dk\r").map(point => point.y) == [50, 55, 50, 50]
+  expect data_after("{scene}bk\r").map(point => point.y) == [55, 55, 55, 50]
+  expect data_after("{scene}gk\r").map(point => point.y) == [55, 55, 50, 55]
+  expect data_after("{scene}ak\r").map(point => point.y) == [55, 55, 55, 55]
+  expect screen_after("{scene}3g").contains("There are no green points")
+}
+
+test "the numbers follow points that are still in hand" {
+  screen = screen_after(" ll dkkkk")
+  expect screen.contains("HOLDING 1") and screen.contains("slope +2.000")
+}
+
+test "the keys turn and stretch the way that they say" {
+  pair = "hhjj llllkkkk g"
+  expect data_after("{pair}r") == at([(41, 39), (59, 61)])
+  expect data_after("{pair}R") == at([(39, 41), (61, 59)])
+  expect data_after("{pair}wT") == at([(39, 41), (61, 59)])
+  expect data_after("{pair}Wtt") == at([(41, 38), (59, 62)])
+}
+
+test "Esc puts held points back, and one undo reverses a whole move" {
+  expect data_after("cgllrrw\x1b") == data_after("c")
+  expect data_after("cgllrrw\ru") == data_after("c")
+}

@@ -1,0 +1,52 @@
+import ./helpers { at }
+
+const cloud = at([(40, 45), (47, 58), (50, 50), (51, 50), (51, 50), (63, 52)])
+
+fn hold_all(data: [Point]) -> Hold { pick_up(data, _ => true) else panic("there are points") }
+
+test "there's nothing to hold if no point is chosen" { expect pick_up(cloud, _ => false) is none }
+
+test "a quarter turn goes around the mean" {
+  var held = hold_all(at([(40, 50), (60, 50)]))
+  for _ in 0..18 { expect held.reshape(:turn_left) }
+  expect held.data == at([(50, 40), (50, 60)])
+}
+
+test "a full turn brings each point back" {
+  var held = hold_all(cloud)
+  for _ in 0..72 { expect held.reshape(:turn_right) }
+  expect held.data == cloud
+}
+
+test "a cloud that's squeezed into a line can be stretched out again" {
+  (squeeze, stretch) = each((Reshape.narrower, Reshape.wider), (Reshape.shorter, Reshape.taller))
+  var held = hold_all(cloud)
+  for _ in 0..40 { expect held.reshape(squeeze) }
+  totals = stats.sums(held.data)
+  expect totals.correlation() is none and (totals.slope() is none) == (squeeze is :narrower)
+  for _ in 0..40 { expect held.reshape(stretch) }
+  expect held.data == cloud
+}
+
+test "a drag stops at the edge without squashing the cloud" {
+  var held = hold_all(at([(90, 50), (98, 60)]))
+  held.drag(5, 0)
+  held.drag(5, 0)
+  expect held.data == at([(92, 50), (100, 60)])
+}
+
+test "a turn or a stretch off the plot is refused" {
+  var held = hold_all(at([(0, 0), (100, 100)]))
+  expect not held.reshape(each(:turn_left, :turn_right, :wider, :taller))
+}
+
+test "dragging everything leaves the slope and r exactly as they were" (
+  data: List<Point>,
+  right: i8,
+  up: i8,
+) {
+  var held = pick_up(data, _ => true) else return
+  held.drag(right, up)
+  (before, after) = (stats.sums(data), stats.sums(held.data))
+  expect after.slope() == before.slope() and after.correlation() == before.correlation()
+}
