@@ -4,8 +4,13 @@ import ./brush { Brush }
 import ./history { History }
 import ./hold { Hold, Reshape }
 import ./points { Group, Point, Spot }
+import ./stats { Sums }
+import ./tilt
 
 const nothing_in_reach = "There's no point under the brush."
+
+// Which line the shading is about.
+pub type Shading = off | overall | group
 
 pub type Selection = nearest | under_brush | group | everything
 
@@ -16,6 +21,7 @@ pub type App {
   pub brush: Brush = Brush {},
   // While this is on, each move of the cursor sprays.
   pub readonly is_spraying: Bool = false,
+  pub readonly shading: Shading = :off,
   // What the last key has to tell the student.
   pub notice: Text = "",
   // The points in hand. The history gets one step for them, when they're put down.
@@ -111,3 +117,23 @@ pub fn App.put_down(edit self) {
 }
 
 pub fn App.put_back(edit self) { @held = none }
+
+pub fn App.next_shading(edit self) {
+  @shading = Shading.all[(Int(@shading) + 1) % Shading.all.size]
+}
+
+// Returns the totals behind the line that's shaded for, or none if the shading is off.
+pub fn App.shaded_sums(self) -> Sums? {
+  match @shading {
+    :off => none
+    :overall => stats.sums(@data())
+    :group => stats.sums(points.members(@data(), @group))
+  }
+}
+
+pub fn App.starred_spot(self) -> Spot? { tilt.strongest_spot(try @shaded_sums()) }
+
+pub fn App.jump_to_star(edit self) {
+  if @shading is :off { @shading = :overall }
+  if @starred_spot() is some(spot) { @cursor = spot }
+}

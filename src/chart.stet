@@ -6,6 +6,7 @@ import ./line
 import ./look
 import ./points { Coordinate, Group, Point }
 import ./stats
+import ./tilt
 
 // The room that the axes take, to the left of the plot and below it.
 pub const axis_columns = 4
@@ -34,12 +35,21 @@ fn ink_of(group: Group?) -> Color {
 
 pub fn draw(edit frame: Frame, area: Grid, state: App) {
   var cells = List.filled(area.columns * area.rows, Cell {})
+  if state.shaded_sums() is some(totals) and tilt.shares(totals, area) is some(shares) {
+    for at, share in shares { cells[at].shade(share) }
+  }
+
   for x in ticks {
     for y in ticks { cells[area.cell_of(x, y)].draw("·", faint_ink) }
   }
 
   if state.held is none { draw_brush(edit cells, area, state) }
   draw_fits(edit cells, area, state.data())
+  if state.starred_spot() is some(spot) {
+    cells[area.cell_of(spot.x, spot.y)].draw("★", look.star, bold: true)
+  }
+
+  // The points come last, so that nothing hides one.
   for at, pile in area.piles(state.data()) {
     if pile.count > 0 {
       cells[at].draw(pile_glyph(pile), ink_of(pile.group), bold: true)
@@ -94,6 +104,15 @@ fn x_range(members: [Point]) -> (Int, Int) {
   xs = members.map(point => point.x)
   (some(left), some(right)) = (xs.min(), xs.max()) else panic("a group with a line has points")
   (left, right)
+}
+
+// The glyph has the background's own color, so it's seen only on a terminal with no colors.
+fn Cell.shade(edit self, share: F64) {
+  level = (share.abs() * 5.0).to_int_clamped(0, 4)
+  if level == 0 { return }
+  color = if share > 0.0 { look.raising[level - 1] } else { look.lowering[level - 1] }
+  @style.background = color
+  @draw(["░", "▒", "▓", "█"][level - 1], color)
 }
 
 fn Cell.show_cursor(edit self) {

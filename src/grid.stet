@@ -1,5 +1,5 @@
 // How the plot is divided into screen cells.
-import ./points { Coordinate, Group, Point, max_coordinate }
+import ./points { Coordinate, Group, Point, Spot, max_coordinate }
 
 // Rows count up from the bottom, as y does. The plot never needs more than one for each value of y.
 pub type Rows = Int where 2 <= it <= 101
@@ -30,6 +30,27 @@ pub fn Grid.cell_of(self, x: Coordinate, y: Coordinate) -> Size {
   claim result < @columns * @rows
 
   @row_of(y) * @columns + @column_of(x)
+}
+
+// Returns the spots that a cell shows. On a very large screen a cell can fall between two whole
+// numbers, and then it gets the spot to its right.
+pub fn Grid.spots_in(self, cell: Size) -> List<Spot> {
+  (left, right) = values_in(cell % @columns, @columns)
+  (bottom, top) = values_in(cell / @columns, @rows)
+  var spots = List<Spot>()
+  for x in left..=right {
+    for y in bottom..=top { spots.push(Spot { x, y }) }
+  }
+
+  spots
+}
+
+// Returns the first and last values whose nearest cell this is.
+fn values_in(cell: Size, cells: Columns) -> (Coordinate, Coordinate) {
+  start = cell * max_coordinate - max_coordinate / 2
+  first = max(start.ceil_div(cells - 1), 0)
+  next = (start + max_coordinate).ceil_div(cells - 1)
+  (first, (next - 1).clamp(first, max_coordinate))
 }
 
 // Returns a pile for each cell, numbered as `cell_of` does.

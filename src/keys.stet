@@ -40,6 +40,7 @@ fn press_while_holding(edit state: App, key: Key) -> Bool {
     :char('W') => state.reshape(:narrower)
     :char('t') => state.reshape(:taller)
     :char('T') => state.reshape(:shorter)
+    :char('m') => state.next_shading()
     :enter | :char(' ') => state.put_down()
     :escape | :char('u') => state.put_back()
     else => return false
@@ -66,6 +67,8 @@ fn press_to_draw(edit state: App, key: Key) -> Bool {
     :char('b') => state.pick_up(:under_brush)
     :char('g') => state.pick_up(:group)
     :char('a') => state.pick_up(:everything)
+    :char('m') => state.next_shading()
+    :char('*') => state.jump_to_star()
     :char('1') => state.group = :blue
     :char('2') => state.group = :orange
     :char('3') => state.group = :green

@@ -11,12 +11,15 @@ pub data Line { mean_x: F64, mean_y: F64, slope: F64 }
 const dot_bits: [[u8; 4]; 2] = [[0x40, 0x04, 0x02, 0x01], [0x80, 0x20, 0x10, 0x08]]
 
 // Returns none if the slope is undefined.
+pub fn slope(totals: Sums) -> F64? {
+  if totals.x_spread() > 0 { F64(totals.co_spread()) / F64(totals.x_spread()) } else { none }
+}
+
 pub fn fitted(totals: Sums) -> Line? {
-  if totals.slope() is none { return none }
   Line {
     mean_x: F64(totals.x) / F64(totals.count),
     mean_y: F64(totals.y) / F64(totals.count),
-    slope: F64(totals.co_spread()) / F64(totals.x_spread()),
+    slope: try slope(totals),
   }
 }
 

@@ -1,6 +1,6 @@
 // The numbers beside the plot.
 import extra/term_ui as ui
-import extra/tui { Run, Style }
+import extra/tui { Color, Run, Style }
 import ./app { App }
 import ./exact { Exact }
 import ./look
@@ -14,6 +14,8 @@ pub fn show(state: App) {
       totals = stats.sums(points.members(state.data(), group))
       if totals.count > 0 { summary(look.label(group), totals) }
     }
+
+    if state.shaded_sums() is some(totals) { shading_legend(state, totals) }
   })
 }
 
@@ -38,6 +40,26 @@ fn summary(name: Run, totals: Sums) {
     caption("  r "),
     trend(totals.correlation()),
   ])
+}
+
+fn shading_legend(state: App, totals: Sums) {
+  whose = if state.shading is :group { state.group.name } else { "overall" }
+  ui.separator()
+  star = state.starred_spot() else return ui.text("No shading: the {whose} slope is undefined.")
+  ui.styled_text([
+    Run { text: "A new point " },
+    swatch("raises", look.raising[3]),
+    swatch("lowers", look.lowering[3]),
+    Run { text: " the {whose} slope: to " },
+    trend(totals.with_point(state.cursor).slope()),
+    Run { text: " here, or " },
+    trend(totals.with_point(star).slope()),
+    Run { text: " at ★ ({star.x}, {star.y})" },
+  ])
+}
+
+fn swatch(text: Str, background: Color) -> Run {
+  Run { text: " {text} ", style: Style { color: :numbered(231), background } }
 }
 
 fn caption(text: Str) -> Run { Run { text, style: look.muted } }

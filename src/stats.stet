@@ -22,6 +22,17 @@ pub fn sums(data: [Point]) -> Sums {
   }
 }
 
+pub fn Sums.with_point(self, spot: Spot) -> Sums {
+  Sums {
+    count: @count + 1,
+    x: @x + spot.x,
+    y: @y + spot.y,
+    xx: @xx + spot.x * spot.x,
+    xy: @xy + spot.x * spot.y,
+    yy: @yy + spot.y * spot.y,
+  }
+}
+
 // These are the two variances and the covariance, each multiplied by the square of the count.
 pub fn Sums.x_spread(self) -> i128 { @count * @xx - @x * @x }
 pub fn Sums.y_spread(self) -> i128 { @count * @yy - @y * @y }

@@ -11,7 +11,7 @@ import ./sidebar
 const sidebar_columns = 34
 const footer_rows = 2
 
-const drawing_keys = "Space point  s spray  c cloud  d/b/g/a pick up  x erase  1-4 group  q quit"
+const drawing_keys = "Space point  s spray  c cloud  d/b/g/a pick up  m shade  1-4 group  q quit"
 const holding_keys = "Arrows drag  r/R turn  w/W width  t/T height  Enter put down  Esc put back"
 
 // This runs several times for each key, so it changes the state only inside a handler.

@@ -130,3 +130,16 @@ test "Esc puts held points back, and one undo reverses a whole move" {
   expect data_after("cgllrrw\x1b") == data_after("c")
   expect data_after("cgllrrw\ru") == data_after("c")
 }
+
+test "the shading stars the strongest spot, and a point there does what was promised" {
+  shaded = screen_after("h ll m")
+  expect glyph_at(shaded, 40, 0) == '★' and glyph_at(shaded, 60, 100) == '█'
+  expect shaded.contains("+2.885 at ★ (41, 0)")
+  expect screen_after("h ll * ").contains("slope +2.885")
+}
+
+test "m goes from the overall line to the group's, and then off" {
+  expect screen_after("c2m").contains("overall slope: to")
+  expect screen_after("c2mm").contains("No shading: the orange slope")
+  expect screen_after("c2mmm") == screen_after("c2")
+}
