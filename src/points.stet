@@ -14,6 +14,9 @@ pub fn Spot.point_in(self, group: Group) -> Point { Point { x: @x, y: @y, group 
 
 // Returns the points of one group, or all of them if `group` is none.
 pub fn members(all: [Point], group: Group?) -> List<Point> {
+  claim if group is none { result == all }
+  claim if group is some(one) { result == all.filter(point => point.group == one) }
+
   all.filter(point => group is none or group == point.group)
 }
 
@@ -44,4 +47,9 @@ pub fn Spot.plus(self, offset: Offset) -> Spot? {
   right = try offset.x.round().to_int(-max_coordinate, max_coordinate)
   up = try offset.y.round().to_int(-max_coordinate, max_coordinate)
   Spot { x: try Coordinate.of(@x + right), y: try Coordinate.of(@y + up) }
+}
+
+// Returns the groups that have points.
+pub fn groups_in(all: [Point]) -> List<Group> {
+  Group.all.filter(group => all.any(point => point.group == group))
 }

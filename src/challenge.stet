@@ -1,0 +1,95 @@
+// A teacher's challenge, and how it's judged.
+part verdicts
+
+import ./exact { Exact, Side, Target }
+import ./points { Group, Point }
+import ./stats
+
+// A challenge with no goals is free play.
+pub data Challenge { title: Text, brief: Text = "", goals: List<Goal> = [] }
+
+pub data Goal { scope: Scope, measure: Measure, condition: Condition }
+
+// `each_group` is about the groups that have points.
+pub type Scope = overall | each_group | only(Group)
+
+pub table Measure | word: Str | places: Size {
+  count           | "n"       | 0
+  groups          | "groups"  | 0
+  mean_x          | "mean-x"  | 1
+  mean_y          | "mean-y"  | 1
+  slope           | "slope"   | 3
+  correlation     | "r"       | 3
+}
+
+pub type Condition = undefined | compared(Relation, Target)
+
+pub table Relation | sign: Str {
+  less             | "<"
+  at_most          | "<="
+  exactly          | "="
+  at_least         | ">="
+  more             | ">"
+}
+
+table allows(relation: Relation, side: Side) -> Bool {
+  :less or :at_most                 | :below => true
+  :at_most or :exactly or :at_least | :equal => true
+  :at_least or :more                | :above => true
+  _                                 | _      => false
+}
+
+pub fn Measure.value_for(self, data: [Point]) -> Exact? {
+  totals = stats.sums(data)
+  match self {
+    :count => exact.ratio(totals.count, 1)
+    :groups => exact.ratio(points.groups_in(data).size, 1)
+    :mean_x => totals.mean_x()
+    :mean_y => totals.mean_y()
+    :slope => totals.slope()
+    :correlation => totals.correlation()
+  }
+}
+
+pub fn Condition.accepts(self, value: Exact?) -> Bool {
+  // What's undefined never passes for a number, nor a number for undefined.
+  claim if value is none { result == (self is :undefined) }
+  claim if self is :undefined { result == (value is none) }
+
+  match self {
+    :undefined => value is none
+    :compared(relation, target) =>
+      value is some(number) and allows(relation, number.side_of(target))
+  }
+}
+
+// Returns each set of points that the goal is about, where none stands for all of them.
+pub fn Goal.subjects(self, data: [Point]) -> List<Group?> {
+  match @scope {
+    :overall => [none]
+    :only(group) => [group]
+    :each_group => points.groups_in(data).map(group => some(group))
+  }
+}
+
+pub fn Goal.holds_for(self, data: [Point], subject: Group?) -> Bool {
+  @condition.accepts(@measure.value_for(points.members(data, subject)))
+}
+
+pub fn Goal.is_met(self, data: [Point]) -> Bool {
+  claim result == match @scope {
+    :overall => @holds_for(data, none)
+    :only(group) => @holds_for(data, group)
+    // No group with a point is let off, and an empty plot doesn't win by having no groups.
+    :each_group => data.size > 0 and every point in data { @holds_for(data, point.group) }
+  }
+
+  subjects = @subjects(data)
+  not subjects.is_empty() and subjects.all(subject => @holds_for(data, subject))
+}
+
+pub fn Challenge.is_met(self, data: [Point]) -> Bool {
+  claim result == every goal in @goals { goal.is_met(data) }
+
+  @goals.all(goal => goal.is_met(data))
+}

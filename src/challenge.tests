@@ -1,0 +1,46 @@
+import ./helpers { at }
+
+fn goal(scope: Scope, measure: Measure, relation: Relation, target: Target) -> Goal {
+  Goal { scope, measure, condition: :compared(relation, target) }
+}
+
+test "rising groups can have a falling trend" {
+  goals: List<Goal> = [goal(:each_group, :slope, :more, 0), goal(:overall, :slope, :less, 0)]
+  paradox = Challenge { title: "Paradox", goals }
+  data = at([(10, 80), (20, 90)]) + at([(80, 10), (90, 20)], :pink)
+  expect paradox.is_met(data)
+
+  // A group of one has no slope, so it doesn't rise.
+  expect not paradox.is_met(data + at([(50, 50)], :green))
+}
+
+test "an empty plot meets no goal about each group" {
+  expect not goal(:each_group, :count, :at_most, 5).is_met([])
+}
+
+test "an r that's shown as 1.000 isn't 1" {
+  data = at([(0, 0), (50, 51), (100, 100)])
+  expect Measure.correlation.value_for(data)?.rounded(3) == "1.000"
+  expect not goal(:overall, :correlation, :at_least, 1).is_met(data)
+  expect goal(:overall, :correlation, :less, 1).is_met(data)
+}
+
+test "an r of exactly 0.9 is neither above nor below it" {
+  data = at([(1, 1), (2, 2), (3, 3), (4, 5), (5, 4)])
+  met = Relation.all.filter(relation => goal(:overall, :correlation, relation, 0.9).is_met(data))
+  expect met == [:at_most, :exactly, :at_least]
+}
+
+test "an undefined r isn't zero, or anything else" {
+  row = at([(0, 5), (9, 5)])
+  expect not goal(:overall, :correlation, each(Relation.all), 0).is_met(row)
+  expect Goal { scope: :overall, measure: :correlation, condition: :undefined }.is_met(row)
+  expect not Goal { scope: :overall, measure: :slope, condition: :undefined }.is_met(row)
+}
+
+test "counts include stacked points, and only groups that have points" {
+  data = at([(5, 5), (5, 5)]) + at([(5, 5)], :green)
+  expect goal(:only(:blue), :count, :exactly, 2).is_met(data)
+  expect goal(:only(:pink), :count, :exactly, 0).is_met(data)
+  expect goal(:overall, :groups, :exactly, 2).is_met(data)
+}

@@ -1,0 +1,109 @@
+// Proofs that judging involves no rounding.
+part of challenge
+
+spec fn compares(left: Int, relation: Relation, right: Int) -> Bool {
+  match relation {
+    :less => left < right
+    :at_most => left <= right
+    :exactly => left == right
+    :at_least => left >= right
+    :more => left > right
+  }
+}
+
+spec fn ratio_compares(top: Int, bottom: Int, relation: Relation, target: Target) -> Bool {
+  bottom > 0 and compares(top * 1_000_000, relation, target.units * bottom)
+}
+
+// Each verdict is that of the textbook's formula, multiplied out into whole numbers. A target's
+// units are millionths.
+pub proof fn counts_and_means_are_judged_exactly(
+  data: [Point],
+  relation: Relation,
+  target: Target,
+) {
+  spec totals = stats.sums(data)
+  spec condition = Condition.compared(relation, target)
+  claim condition.accepts(Measure.count.value_for(data))
+    == ratio_compares(data.size, 1, relation, target)
+  claim condition.accepts(Measure.mean_x.value_for(data))
+    == ratio_compares(totals.x, data.size, relation, target)
+  claim condition.accepts(Measure.mean_y.value_for(data))
+    == ratio_compares(totals.y, data.size, relation, target)
+
+  ratio_is_judged_exactly(totals.count, 1, relation, target)
+  if totals.count > 0 {
+    ratio_is_judged_exactly(totals.x, totals.count, relation, target)
+    ratio_is_judged_exactly(totals.y, totals.count, relation, target)
+  }
+}
+
+pub proof fn slope_is_judged_exactly(data: [Point], relation: Relation, target: Target) {
+  spec totals = stats.sums(data)
+  spec xx = totals.count * totals.xx - totals.x * totals.x
+  spec xy = totals.count * totals.xy - totals.x * totals.y
+  claim Condition.compared(relation, target).accepts(Measure.slope.value_for(data))
+    == ratio_compares(xy, xx, relation, target)
+
+  if xx > 0 {
+    ratio_is_judged_exactly(totals.co_spread(), totals.x_spread(), relation, target)
+  }
+}
+
+pub proof fn correlation_is_judged_exactly(data: [Point], relation: Relation, target: Target) {
+  spec totals = stats.sums(data)
+  spec xx = totals.count * totals.xx - totals.x * totals.x
+  spec yy = totals.count * totals.yy - totals.y * totals.y
+  spec xy = totals.count * totals.xy - totals.x * totals.y
+  spec ours = exact.signed_square(xy * 1_000_000)
+  spec theirs = exact.signed_square(target.units) * (xx * yy)
+  claim Condition.compared(relation, target).accepts(Measure.correlation.value_for(data))
+    == (xx > 0 and yy > 0 and compares(ours, relation, theirs))
+
+  if xx > 0 and yy > 0 {
+    root_is_judged_exactly(
+      totals.co_spread(),
+      totals.x_spread(),
+      totals.y_spread(),
+      relation,
+      target,
+    )
+  }
+}
+
+proof fn root_is_judged_exactly(
+  top: i128,
+  left: i128,
+  right: i128,
+  relation: Relation,
+  target: Target,
+) {
+  require left > 0 and right > 0
+
+  spec ours = exact.signed_square(top * 1_000_000)
+  spec theirs = exact.signed_square(target.units) * (left * right)
+  claim Condition.compared(relation, target).accepts(exact.over_root(top, left, right))
+    == compares(ours, relation, theirs)
+}
+
+proof fn ratio_is_judged_exactly(top: i128, bottom: i128, relation: Relation, target: Target) {
+  require bottom > 0
+  claim Condition.compared(relation, target).accepts(exact.ratio(top, bottom))
+    == ratio_compares(top, bottom, relation, target)
+
+  root_is_judged_exactly(top, bottom, bottom, relation, target)
+  squaring_keeps_order(top * 1_000_000, target.units, bottom)
+}
+
+proof fn squaring_keeps_order(left: Int, right: Int, scale: Int) {
+  spec squared_right = exact.signed_square(right) * (scale * scale)
+  claim if scale > 0 {
+    (exact.signed_square(left) < squared_right) == (left < right * scale)
+  }
+
+  claim if scale > 0 {
+    (exact.signed_square(left) > squared_right) == (left > right * scale)
+  }
+
+  prove if scale > 0 { squared_right == exact.signed_square(right * scale) }
+}
