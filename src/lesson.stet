@@ -1,0 +1,96 @@
+// The text in which a teacher writes challenges. challenges.txt is an example.
+import ./challenge { Challenge, Condition, Goal, Measure, Relation, Scope }
+import ./exact { Target }
+import ./points { Group }
+
+const built_in_text: [u8] = embed "challenges.txt"
+
+pub table Problem | message: LogLine {
+  unknown_line    | "expected a line that starts with title:, brief: or goal:"
+  no_title        | "a challenge has to start with a title"
+  no_goals        | "this challenge has no goals"
+  bad_measure     | "expected n, groups, mean-x, mean-y, slope or r, perhaps after each or a color"
+  bad_condition   | "expected undefined, or one of < <= = >= > and a number, with spaces between"
+  bad_number      | "expected a number with at most 12 digits before the point and 6 after it"
+}
+
+pub data Mistake { line_number: Int, problem: Problem }
+
+pub fn built_in() -> List<Challenge> {
+  parse(built_in_text.utf8_lossy()) catch _ { panic("the built-in challenges are valid") }
+}
+
+pub fn parse(text: Str) -> List<Challenge> {
+  var challenges = List<Challenge>(), title_lines = List<Int>()
+  for index, untrimmed in text.trim_prefix("\u{feff}").lines() {
+    line = untrimmed.trim()
+    if line.is_empty() or line.starts_with("#") { continue }
+    add_line(edit challenges, line) catch problem {
+      fail Mistake { line_number: index + 1, problem }
+    }
+
+    title_lines.grow_to(challenges.size, index + 1)
+  }
+
+  if challenges.is_empty() { fail Mistake { line_number: 1, problem: :no_title } }
+  if challenges.find_where(one => one.goals.is_empty()) is some(at) {
+    fail Mistake { line_number: title_lines[at], problem: :no_goals }
+  }
+
+  challenges
+}
+
+fn add_line(edit challenges: List<Challenge>, line: Str) {
+  (key, some(rest)) = line.cut(':') else fail Problem.unknown_line
+  value = rest.trim()
+  if key == "title" {
+    if value.is_empty() { fail Problem.no_title }
+    return challenges.push(Challenge { title: value })
+  }
+
+  edit current = challenges.last() else fail Problem.no_title
+  match key {
+    "brief" => current.brief = "{current.brief} {value}".trim()
+    "goal" => current.goals.push(parse_goal(value.words().list()))
+    else => fail Problem.unknown_line
+  }
+}
+
+fn parse_goal(words: [Str]) -> Goal {
+  scope = parse_scope(words.first() else fail Problem.bad_measure)
+  rest = if scope is none { words } else { words[1..] }
+  name = rest.first() else fail Problem.bad_measure
+  measure = Measure.all.first_where(one => one.word == name) else fail Problem.bad_measure
+  Goal { scope: scope else :overall, measure, condition: parse_condition(rest[1..]) }
+}
+
+fn parse_scope(word: Str) -> Scope? {
+  match word {
+    "all" => :overall
+    "each" => :each_group
+    else => :only(try Group.from_name(word))
+  }
+}
+
+fn parse_condition(words: [Str]) -> Condition {
+  if words is ["undefined"] { return :undefined }
+  [sign, number] = words else fail Problem.bad_condition
+  relation = Relation.all.first_where(one => one.sign == sign) else fail Problem.bad_condition
+  :compared(relation, Target.read(number) else fail Problem.bad_number)
+}
+
+// Writes a goal as a teacher would.
+pub fn goal_text(goal: Goal) -> Text {
+  scope = match goal.scope {
+    :overall => ""
+    :each_group => "each "
+    :only(group) => "{group.name} "
+  }
+
+  condition = match goal.condition {
+    :undefined => "undefined"
+    :compared(relation, target) => "{relation.sign} {target.text().without_trailing_zeros()}"
+  }
+
+  "{scope}{goal.measure.word} {condition}"
+}
