@@ -1,11 +1,14 @@
 // The program's state, and what a student can do to it. It knows nothing about the screen.
 import random { Rng }
 import ./brush { Brush }
+import ./challenge { Challenge }
 import ./history { History }
 import ./hold { Hold, Reshape }
 import ./points { Group, Point, Spot }
 import ./stats { Sums }
 import ./tilt
+
+const free_play = Challenge { title: "Free play", brief: "Draw whatever you like." }
 
 const nothing_in_reach = "There's no point under the brush."
 
@@ -26,11 +29,23 @@ pub type App {
   pub notice: Text = "",
   // The points in hand. The history gets one step for them, when they're put down.
   pub readonly held: Hold? = none,
+  // The teacher's challenges, and then free play.
+  pub readonly challenges: List<Challenge>,
+  pub readonly challenge_index: Size = 0,
   history: History = History.new(),
   rng: Rng,
 }
 
-pub fn App.new(seed: Int) -> App { App { rng: random.new(seed) } }
+pub fn App.new(challenges: [Challenge], seed: Int) -> App {
+  App { challenges: challenges + [free_play], rng: random.new(seed) }
+}
+
+pub fn App.challenge(self) -> read Challenge { @challenges[@challenge_index] }
+
+// The points stay, so a design can be tried against another challenge.
+pub fn App.step_challenge(edit self, step: Int) {
+  @challenge_index = (@challenge_index + step).floor_mod(@challenges.size)
+}
 
 // The points as the student sees them now.
 pub fn App.data(self) -> [Point] {

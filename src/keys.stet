@@ -69,6 +69,8 @@ fn press_to_draw(edit state: App, key: Key) -> Bool {
     :char('a') => state.pick_up(:everything)
     :char('m') => state.next_shading()
     :char('*') => state.jump_to_star()
+    :char('n') => state.step_challenge(1)
+    :char('p') => state.step_challenge(-1)
     :char('1') => state.group = :blue
     :char('2') => state.group = :orange
     :char('3') => state.group = :green

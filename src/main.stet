@@ -1,4 +1,4 @@
-// drawdata
+// drawdata [--challenges FILE]
 //
 // A scatter plot to draw on, whose statistics follow each point.
 import cli
@@ -7,10 +7,16 @@ import screen_io { ScreenIo }
 import terminal
 import extra/term_ui as ui
 import ./app { App }
+import ./challenge { Challenge }
+import ./lesson
 import ./view
 
 // Draw points on a scatter plot, and watch its statistics respond.
-data Options is cli.Cli {}
+data Options {
+  challenges: cli.File?,  // use the challenges in FILE in place of the built-in ones
+}
+
+Options is cli.Cli { challenges as "--challenges FILE" }
 
 // How long the program has to finish after a signal such as SIGTERM.
 const time_to_stop = 5s
@@ -29,9 +35,23 @@ fn run_on_screen(edit app: App) -> ui.Ending {
   ending
 }
 
+fn load_challenges(file: cli.File?) -> List<Challenge> {
+  if file is some(given) { lesson.parse(io.read_text(given.path())) } else { lesson.built_in() }
+}
+
 fn main() -> u8 {
-  _ = cli.read<Options>("drawdata") catch e { return cli.report(e) }
-  var app = App.new(seed: Random.below(1 << 32))
+  options = cli.read<Options>("drawdata") catch e { return cli.report(e) }
+  challenges = load_challenges(options.challenges) catch e {
+    return match e {
+      io.Error(reason) => io.report(2, "drawdata: can't read the challenges: {reason}")
+      lesson.Mistake(mistake) => io.report(
+        2,
+        "drawdata: line {mistake.line_number} of the challenges: {mistake.problem.message}",
+      )
+    }
+  }
+
+  var app = App.new(challenges, seed: Random.below(1 << 32))
   ending = run_on_screen(edit app) catch e {
     return io.report(1, "drawdata: can't use the terminal: {e}")
   }

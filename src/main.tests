@@ -1,9 +1,10 @@
 // These tests run the real main on a fake terminal. Time is simulated, so waiting takes no time.
 import sockets { FakeSignals }
-import system { FakeEnv, FakeLog, FakeStdin, FakeStdout }
+import system { FakeDisk, FakeEnv, FakeLog, FakeStdin, FakeStdout }
 import unix { FakeTerminal }
 
 with Env = FakeEnv.new(),
+  Fs, Disk, FileInfo, FileControl = FakeDisk.new(),
   Log = FakeLog.new(),
   Signals = FakeSignals.new(),
   Stdin = FakeStdin { input: [], stays_open: true },
@@ -35,4 +36,20 @@ test "the terminal is put back after SIGTERM" {
 test "it says so if there's no terminal" {
   Terminal.attached = false
   expect main() == 1 and Log.lines.any(line => line.contains("can't use the terminal"))
+}
+
+test "a teacher's challenges replace the built-in ones" {
+  run_as_written()
+  Env.arguments = ["--challenges", "week1.txt"]
+  Fs.files["week1.txt"] = copy "title: Two points\ngoal: n = 2".bytes
+  Stdin.after(1s, "q")
+  expect main() == 0 and Stdout.out.contains("Two points") and Stdout.out.contains("1/2")
+}
+
+test "challenges that can't be read stop the program before it draws" {
+  Env.arguments = ["--challenges", "week1.txt"]
+  expect main() == 2 and Log.lines.any(line => line.contains("can't read the challenges"))
+  Fs.files["week1.txt"] = copy "title: Two points\ngoal: n is 2".bytes
+  expect main() == 2 and Log.lines.any(line => line.contains("line 2 of the challenges"))
+  expect Stdout.out.is_empty()
 }

@@ -1,14 +1,17 @@
-// The numbers beside the plot.
+// The challenge and the numbers beside the plot.
 import extra/term_ui as ui
 import extra/tui { Color, Run, Style }
 import ./app { App }
-import ./exact { Exact }
+import ./challenge { Goal }
+import ./exact { Exact, Target }
+import ./lesson
 import ./look
-import ./points { Group }
+import ./points { Group, Point }
 import ./stats { Sums }
 
 pub fn show(state: App) {
-  ui.column(width: :fill, () => {
+  ui.scroll("sidebar", takes_focus: false, () => {
+    challenge_card(state)
     summary(Run { text: "─ all", style: look.strong }, stats.sums(state.data()))
     for group in Group.all {
       totals = stats.sums(points.members(state.data(), group))
@@ -17,6 +20,60 @@ pub fn show(state: App) {
 
     if state.shaded_sums() is some(totals) { shading_legend(state, totals) }
   })
+}
+
+fn challenge_card(state: App) {
+  current = state.challenge()
+  number = caption("{state.challenge_index + 1}/{state.challenges.size} ")
+  ui.styled_text([number, Run { text: current.title, style: look.strong }, caption("  n next")])
+  if not current.brief.is_empty() { ui.text(current.brief) }
+  for goal in current.goals { goal_row(goal, state.data()) }
+  if not current.goals.is_empty() and current.is_met(state.data()) {
+    ui.label(" Solved!", style: Style { color: :green, bold: true, reverse: true })
+  } else {
+    ui.separator()
+  }
+}
+
+fn goal_row(goal: Goal, data: [Point]) {
+  verdict = if goal.is_met(data) {
+    Run { text: "✓ ", style: Style { color: :green } }
+  } else {
+    Run { text: "✗ ", style: Style { color: :red } }
+  }
+
+  ui.styled_text([
+    verdict,
+    Run { text: lesson.goal_text(goal) },
+    caption("  {progress(goal, data)}"),
+  ])
+}
+
+// Says where a goal stands. For one about each group, that's the first group that misses it.
+fn progress(goal: Goal, data: [Point]) -> Text {
+  match goal.scope {
+    :overall => reading(goal, data)
+    :only(group) => reading(goal, points.members(data, group))
+    :each_group => {
+      group =
+        points.groups_in(data).first_where(one => not goal.holds_for(data, one)) else return ""
+      "{look.mark(group)} {reading(goal, points.members(data, group))}"
+    }
+  }
+}
+
+// Uses words where the rounded number would seem to contradict the verdict.
+fn reading(goal: Goal, members: [Point]) -> Text {
+  value = goal.measure.value_for(members) else return "undefined"
+  text = value.rounded(goal.measure.places)
+  :compared(_, target) = goal.condition else return text
+  shown = Target.read(text) else panic("a statistic is a small number")
+  match value.side_of(target) {
+    :below if shown >= target => "just under"
+    :above if shown <= target => "just over"
+    :equal if shown != target => "exactly"
+    else => text
+  }
 }
 
 fn summary(name: Run, totals: Sums) {
@@ -44,18 +101,14 @@ fn summary(name: Run, totals: Sums) {
 
 fn shading_legend(state: App, totals: Sums) {
   whose = if state.shading is :group { state.group.name } else { "overall" }
-  ui.separator()
   star = state.starred_spot() else return ui.text("No shading: the {whose} slope is undefined.")
   ui.styled_text([
-    Run { text: "A new point " },
     swatch("raises", look.raising[3]),
     swatch("lowers", look.lowering[3]),
-    Run { text: " the {whose} slope: to " },
-    trend(totals.with_point(state.cursor).slope()),
-    Run { text: " here, or " },
-    trend(totals.with_point(star).slope()),
-    Run { text: " at ★ ({star.x}, {star.y})" },
+    Run { text: " {whose} slope" },
   ])
+  ui.styled_text([caption("  a point here: "), trend(totals.with_point(state.cursor).slope())])
+  ui.styled_text([caption("  at ★ ({star.x}, {star.y}): "), trend(totals.with_point(star).slope())])
 }
 
 fn swatch(text: Str, background: Color) -> Run {

@@ -1,6 +1,7 @@
 // A Session runs the view with no terminal.
 import extra/tui { Frame }
 import ./helpers { at }
+import ./lesson
 import ./points { Point }
 
 fn type_keys(edit state: App, typed: Str, size: (Int, Int) = (80, 24)) -> Frame {
@@ -10,12 +11,12 @@ fn type_keys(edit state: App, typed: Str, size: (Int, Int) = (80, 24)) -> Frame 
 }
 
 fn screen_after(typed: Str, size: (Int, Int) = (80, 24)) -> Text {
-  var state = App.new(seed: 1)
+  var state = App.new(lesson.built_in(), seed: 1)
   type_keys(edit state, typed, size).text()
 }
 
 fn data_after(typed: Str) -> List<Point> {
-  var state = App.new(seed: 1)
+  var state = App.new(lesson.built_in(), seed: 1)
   _ = type_keys(edit state, typed)
   state.data()
 }
@@ -134,12 +135,55 @@ test "Esc puts held points back, and one undo reverses a whole move" {
 test "the shading stars the strongest spot, and a point there does what was promised" {
   shaded = screen_after("h ll m")
   expect glyph_at(shaded, 40, 0) == '★' and glyph_at(shaded, 60, 100) == '█'
-  expect shaded.contains("+2.885 at ★ (41, 0)")
+  expect shaded.contains("at ★ (41, 0): +2.885")
   expect screen_after("h ll * ").contains("slope +2.885")
 }
 
 test "m goes from the overall line to the group's, and then off" {
-  expect screen_after("c2m").contains("overall slope: to")
+  expect screen_after("c2m").contains("lowers  overall slope")
   expect screen_after("c2mm").contains("No shading: the orange slope")
   expect screen_after("c2mmm") == screen_after("c2")
+}
+
+test "n and p go round the challenges, and keep the points" {
+  expect screen_after("n").contains("2/9 One bad apple")
+  expect screen_after("p").contains("9/9 Free play") and not screen_after("p").contains("Solved")
+  expect screen_after("cpn") == screen_after("c")
+}
+
+test "a goal about each group names one that misses it" {
+  expect screen_after("nnnc2 ").contains("✗ each slope >= 0.5  ▲ undefined")
+}
+
+test "a miss that rounding would hide is put in words" {
+  screen = screen_after("ppp" + " ".repeat(30) + "HK ")
+  expect screen.contains("mean 50.0, 50.0")
+  expect screen.contains("✗ mean-x = 50  just under")
+    and screen.contains("✗ mean-y = 50  just over")
+}
+
+test "each built-in challenge can be solved from the keyboard" {
+  solutions = [
+    "cgWWWWWWtttttt",
+    "[c2" + "lj".repeat(10) + " ",
+    "hj".repeat(8) + "[[vvvcgRRR\r2" + "lk".repeat(20) + " ",
+    "hk".repeat(6) + "c2" + "lj".repeat(6) + "c3" + "lj".repeat(6) + "c",
+    " ".repeat(10) + "lllK" + " ".repeat(10),
+    "j".repeat(10) + "     " + "k".repeat(18) + "     Lkk     " + "j".repeat(18) + "     ",
+    "   h lk lj hj ",
+    "     l     ",
+  ]
+
+  for index, typed in solutions {
+    expect screen_after("n".repeat(index) + typed).contains("Solved!")
+  }
+}
+
+test "the fullest sidebar fits on a standard screen" {
+  expect screen_after("nc2c3c4cm").contains("at ★")
+}
+
+test "a sidebar that doesn't fit can be scrolled" {
+  expect not screen_after("nc2c3c4c1", (80, 16)).contains("◆ pink")
+  expect screen_after("nc2c3c4c1\x1b[6~", (80, 16)).contains("◆ pink")
 }
