@@ -1,4 +1,4 @@
-// drawdata [--challenges FILE]
+// drawdata [--challenges FILE] [--out FOLDER]
 //
 // A scatter plot to draw on, whose statistics follow each point.
 import cli
@@ -8,25 +8,31 @@ import terminal
 import extra/term_ui as ui
 import ./app { App }
 import ./challenge { Challenge }
+import ./designs
 import ./lesson
 import ./view
 
 // Draw points on a scatter plot, and watch its statistics respond.
 data Options {
   challenges: cli.File?,  // use the challenges in FILE in place of the built-in ones
+  out: cli.File?,         // save designs in FOLDER in place of ./designs
 }
 
-Options is cli.Cli { challenges as "--challenges FILE" }
+Options is cli.Cli { challenges as "--challenges FILE", out as "--out FOLDER" }
+
+// The only files that it writes are new ones, and those are designs that have been judged.
+claim never uses files except [io.read_text, io.make_folders, io.save_new]
+claim never uses io.save_new except [designs.save]
 
 // How long the program has to finish after a signal such as SIGTERM.
 const time_to_stop = 5s
 
 // Takes over the terminal, runs the view until it ends, and then puts the terminal back.
-fn run_on_screen(edit app: App) -> ui.Ending {
+fn run_on_screen(edit app: App, folder: Path) -> ui.Ending {
   screen_options = ui.Options { uses_mouse: false, uses_alt: false }
   (ending, received) = terminal.full_screen(time_to_stop, screen => with ScreenIo = screen.io() {
     ui.run(edit app, screen_options, (edit draft, edit provider) => with ui.View = edit provider {
-      view.show(edit draft)
+      view.show(edit draft, folder)
     })
   })
 
@@ -52,11 +58,11 @@ fn main() -> u8 {
   }
 
   var app = App.new(challenges, seed: Random.below(1 << 32))
-  ending = run_on_screen(edit app) catch e {
+  folder: Path = options.out?.path() else "designs"
+  ending = run_on_screen(edit app, folder) catch e {
     return io.report(1, "drawdata: can't use the terminal: {e}")
   }
 
-  // Save the user's work however it ended, but act on what they chose only after a quit.
   match ending {
     :quit => 0
     :interrupted => 130  // as a shell reports Ctrl-C

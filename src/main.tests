@@ -53,3 +53,10 @@ test "challenges that can't be read stop the program before it draws" {
   expect main() == 2 and Log.lines.any(line => line.contains("line 2 of the challenges"))
   expect Stdout.out.is_empty()
 }
+
+test "designs go in the folder that's asked for" {
+  run_as_written()
+  Env.arguments = ["--out", "class/ann"]
+  Stdin.after(1s, "p eq")
+  expect main() == 0 and Fs.files["class/ann/free-play-1.csv"] == "x,y,group\n50,50,blue\n"
+}

@@ -29,7 +29,11 @@ fn challenge_card(state: App) {
   if not current.brief.is_empty() { ui.text(current.brief) }
   for goal in current.goals { goal_row(goal, state.data()) }
   if not current.goals.is_empty() and current.is_met(state.data()) {
-    ui.label(" Solved!", style: Style { color: :green, bold: true, reverse: true })
+    ui.label(" Solved! Press e to save it.", style: Style {
+      color: :green,
+      bold: true,
+      reverse: true,
+    })
   } else {
     ui.separator()
   }

@@ -1,8 +1,10 @@
 // The layout of the screen.
+import io
 import extra/term_ui as ui
 import extra/tui { Run }
 import ./app { App }
 import ./chart
+import ./designs
 import ./grid { Grid }
 import ./keys
 import ./look
@@ -15,8 +17,9 @@ const drawing_keys = "Space point  s spray  c cloud  d/b/g/a pick up  m shade  1
 const holding_keys = "Arrows drag  r/R turn  w/W width  t/T height  Enter put down  Esc put back"
 
 // This runs several times for each key, so it changes the state only inside a handler.
-pub fn show(edit state: App) {
+pub fn show(edit state: App, folder: Path) {
   ui.on_event(event => event is :key(key, mods) and keys.press(edit state, key, mods))
+  if ui.is_pressed(:char('e')) { export(edit state, folder) }
   if ui.is_pressed(:char('q')) { ui.quit() }
 
   ui.with_size((columns, rows) => {
@@ -26,6 +29,19 @@ pub fn show(edit state: App) {
       none => ui.text("Make the window larger to see the plot.")
     }
   })
+}
+
+fn export(edit state: App, folder: Path) {
+  name = designs.save(folder, state.challenge(), state.data()) catch e {
+    state.notice = match e {
+      designs.NotMet(_) => "Not saved: the challenge isn't met yet."
+      io.Error(reason) => "Not saved: {reason}"
+    }
+
+    return
+  }
+
+  state.notice = "Saved {name} in {folder.display()}"
 }
 
 fn workspace(state: App, area: Grid) {

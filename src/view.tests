@@ -1,13 +1,16 @@
 // A Session runs the view with no terminal.
+import system { FakeDisk }
 import extra/tui { Frame }
 import ./helpers { at }
 import ./lesson
 import ./points { Point }
 
+with Fs, Disk, FileInfo, FileControl = FakeDisk.new()
+
 fn type_keys(edit state: App, typed: Str, size: (Int, Int) = (80, 24)) -> Frame {
   var session = ui.Session.new(size)
   session.send_keys(typed, uses_alt: false)
-  session.render((edit provider) => with ui.View = edit provider { show(edit state) })
+  session.render((edit provider) => with ui.View = edit provider { show(edit state, "designs") })
 }
 
 fn screen_after(typed: Str, size: (Int, Int) = (80, 24)) -> Text {
@@ -186,4 +189,17 @@ test "the fullest sidebar fits on a standard screen" {
 test "a sidebar that doesn't fit can be scrolled" {
   expect not screen_after("nc2c3c4c1", (80, 16)).contains("◆ pink")
   expect screen_after("nc2c3c4c1\x1b[6~", (80, 16)).contains("◆ pink")
+}
+
+test "e judges and saves the points on the screen, even those in hand" {
+  row = "pp     l     "
+  expect screen_after("{row}dke").contains("Not saved: the challenge isn't met")
+  expect screen_after("{row}dle").contains("Saved no-answer-1.csv in designs")
+  expect Fs.files["designs/no-answer-1.csv"].ends_with("55,50,blue\n60,50,blue\n")
+}
+
+test "a full disk is reported, and the design stays on the screen" {
+  Fs.free_bytes = 0
+  screen = screen_after("pce")
+  expect screen.contains("Not saved") and screen.contains("n 15")
 }

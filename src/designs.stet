@@ -1,0 +1,46 @@
+// Saves successful designs as CSV tables.
+import io
+import unicode
+import ./challenge { Challenge }
+import ./points { Point }
+
+// This leaves room for the number, within any file system's limit on a name.
+const max_stem_bytes = 100
+
+pub data NotMet {}
+
+// A stacked point gets a row of its own. No cell ever needs quotes.
+pub fn to_table(data: [Point]) -> Text {
+  var text = "x,y,group\n"
+  for point in data { text.add("{point.x},{point.y},{point.group.name}\n") }
+  text
+}
+
+// Turns "Simpson's paradox" into "simpsons-paradox".
+fn file_stem(title: Str) -> Text {
+  var spaced = ""
+  for char in unicode.lower(title).replace("'", "").chars {
+    spaced.push_char(if unicode.is_letter(char) or char.is_digit() { char } else { ' ' })
+  }
+
+  stem = spaced.first_bytes(max_stem_bytes).words().list().join("-")
+  if stem.is_empty() { "design" } else { stem }
+}
+
+// Saves the points under the first free name, such as uphill-2.csv, and returns that name.
+pub fn save(folder: Path, attempted: Challenge, data: [Point]) -> Text {
+  // What's written is the table of the points that were judged, and they passed.
+  claim before io.save_new(_, bytes, _) { attempted.is_met(data) and bytes == to_table(data).bytes }
+  claim if succeeds { io.save_new returned _ }
+
+  if not attempted.is_met(data) { fail NotMet {} }
+  (stem, text) = (file_stem(attempted.title), to_table(data))
+  io.make_folders(folder)
+  var number = 0
+  loop {
+    number += 1
+    name = "{stem}-{number}.csv"
+    io.save_new("{folder}/{name}", text) catch io.Error { reason: :exists, .. } { continue }
+    return name
+  }
+}

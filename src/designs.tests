@@ -1,0 +1,68 @@
+import csv
+import sim
+import system { FakeDisk }
+import tasks
+import ./challenge { Goal }
+import ./helpers { at }
+
+with Fs, Disk, FileInfo, FileControl = FakeDisk.new()
+
+const rising = Challenge {
+  title: "Rising",
+  goals: [Goal { scope: :overall, measure: :slope, condition: :compared(:more, 0) }],
+}
+
+const design = at([(1, 2), (1, 2)]) + at([(100, 30)], :pink)
+const design_table = "x,y,group\n1,2,blue\n1,2,blue\n100,30,pink\n"
+
+test "a table has a row for each point" (data: List<Point>) {
+  rows = csv.rows(to_table(data), ',')
+  expect rows.size == data.size + 1 and rows[0] == ["x", "y", "group"]
+  for index, point in data {
+    expect rows[index + 1] == ["{point.x}", "{point.y}", "{point.group.name}"]
+  }
+}
+
+test "any title makes a plain file name" {
+  expect file_stem("Simpson's paradox") == "simpsons-paradox"
+  expect file_stem("../Größe / 2") == "größe-2"
+  expect file_stem("?!") == "design"
+  expect file_stem("é".repeat(999)).size == max_stem_bytes
+}
+
+test "a design that misses the challenge isn't saved" {
+  expect save("designs", rising, at([(1, 2)])) fails NotMet {}
+  expect Fs.files.size == 0
+}
+
+test "an earlier design is never replaced" {
+  expect save("designs", rising, design) == "rising-1.csv"
+  expect save("designs", rising, at([(0, 0), (1, 1)])) == "rising-2.csv"
+  expect Fs.files["designs/rising-1.csv"] == design_table
+}
+
+// A simulated disk may fail, and then nothing is reported as saved.
+fn try_save(data: [Point]) -> Text? {
+  some(save("designs", rising, data)) catch _ { none }
+}
+
+test "students who save to one folder at the same time each get a file" {
+  heights: List<points.Coordinate> = [1, 2, 3]
+  simulate(() => {
+    names = tasks.map(heights, y => try_save(at([(0, 0), (1, y)])))
+    for index, name in names {
+      if name is some(saved) {
+        expect Fs.files["designs/{saved}"] == "x,y,group\n0,0,blue\n1,{heights[index]},blue\n"
+      }
+    }
+  })
+}
+
+test "after crashes and a power cut, each table is whole, and one that was reported is there" {
+  reported = simulate(() => sim.with_crashes(() => try_save(design)))
+  Disk.restart(Sim.below(9))
+  if reported is some(name) { expect Fs.files.has("designs/{name}") }
+  for name, contents in Fs.files {
+    if name.ends_with(".csv") { expect contents == design_table }
+  }
+}
