@@ -15,6 +15,7 @@ const nothing_in_reach = "There's no point under the brush."
 // Which line the shading is about.
 pub type Shading = off | overall | group
 
+pub type Dialog = help | confirm_quit
 pub type Selection = nearest | under_brush | group | everything
 
 pub type App {
@@ -32,6 +33,8 @@ pub type App {
   // The teacher's challenges, and then free play.
   pub readonly challenges: List<Challenge>,
   pub readonly challenge_index: Size = 0,
+  pub dialog: Dialog? = none,
+  last_saved: List<Point> = [],
   history: History = History.new(),
   rng: Rng,
 }
@@ -152,3 +155,6 @@ pub fn App.jump_to_star(edit self) {
   if @shading is :off { @shading = :overall }
   if @starred_spot() is some(spot) { @cursor = spot }
 }
+
+pub fn App.mark_saved(edit self) { @last_saved = @data() }
+pub fn App.has_unsaved_points(self) -> Bool { not @data().is_empty() and @data() != @last_saved }

@@ -9,18 +9,24 @@ import ./grid { Grid }
 import ./keys
 import ./look
 import ./sidebar
+import ./help
 
 const sidebar_columns = 34
 const footer_rows = 2
 
-const drawing_keys = "Space point  s spray  c cloud  d/b/g/a pick up  m shade  1-4 group  q quit"
+const drawing_keys =
+  "? help  Space point  s spray  c cloud  1-4 group  d/g pick up  m shade  q quit"
+
 const holding_keys = "Arrows drag  r/R turn  w/W width  t/T height  Enter put down  Esc put back"
 
 // This runs several times for each key, so it changes the state only inside a handler.
 pub fn show(edit state: App, folder: Path) {
   ui.on_event(event => event is :key(key, mods) and keys.press(edit state, key, mods))
   if ui.is_pressed(:char('e')) { export(edit state, folder) }
-  if ui.is_pressed(:char('q')) { ui.quit() }
+  if ui.is_pressed(:char('?')) { state.dialog = :help }
+  if ui.is_pressed(:char('q')) {
+    if state.has_unsaved_points() { state.dialog = :confirm_quit } else { ui.quit() }
+  }
 
   ui.with_size((columns, rows) => {
     plot_columns = columns - chart.axis_columns - 1 - sidebar_columns
@@ -28,6 +34,36 @@ pub fn show(edit state: App, folder: Path) {
       some(area) => workspace(state, area)
       none => ui.text("Make the window larger to see the plot.")
     }
+  })
+
+  match state.dialog {
+    some(:help) => help_dialog(edit state)
+    some(:confirm_quit) => quit_dialog(edit state)
+    none => {}
+  }
+}
+
+fn help_dialog(edit state: App) {
+  ui.dialog("help", "Draw Your Own Data", width: :fixed(80), () => {
+    help.show()
+    close_at_any_key(edit state)
+  })
+}
+
+fn quit_dialog(edit state: App) {
+  ui.dialog("quit", "Quit without saving these points?", () => {
+    ui.text("Press y to quit, or any other key to stay.")
+    if ui.is_pressed(:char('y')) { ui.quit() }
+    close_at_any_key(edit state)
+  })
+}
+
+// The paging keys are left to scroll a dialog that's taller than the screen.
+fn close_at_any_key(edit state: App) {
+  ui.on_event(event => {
+    closes = event is :key(key, :plain) and key is not :page_up | :page_down
+    if closes { state.dialog = none }
+    closes
   })
 }
 
@@ -41,6 +77,7 @@ fn export(edit state: App, folder: Path) {
     return
   }
 
+  state.mark_saved()
   state.notice = "Saved {name} in {folder.display()}"
 }
 

@@ -203,3 +203,38 @@ test "a full disk is reported, and the design stays on the screen" {
   screen = screen_after("pce")
   expect screen.contains("Not saved") and screen.contains("n 15")
 }
+
+test "the help fits on a standard screen, and the key that closes it does nothing else" {
+  expect screen_after("?").contains("Draw Your Own Data") and screen_after("?").contains("any key")
+  expect screen_after("?c") == screen_after("")
+}
+
+test "q asks first only if points would be lost" {
+  expect screen_after(each("cq", "pce q", "pcegkq")).contains("Quit without saving")
+  expect not screen_after(each("q", "pceq", "cqn")).contains("Quit without saving")
+}
+
+type Choices = List<u8> where it.size <= 40
+
+// Adds up what the plot shows, or returns none if a cell has too many points for a digit.
+fn points_shown(screen: Str) -> Int? {
+  var total = 0
+  for line in screen.lines()[..21] {
+    for glyph in line.pad_end(80).char_list()[4..45] {
+      if glyph == '#' { return none }
+      total += if glyph is '●' | '▲' | '■' | '◆' { 1 } else { Int(glyph.to_digit(10) else 0) }
+    }
+  }
+
+  total
+}
+
+test "whatever is typed, every point shows, and all of it can be undone" (choices: Choices) {
+  alphabet = "hjklHJKL1234 scv[]xXCuUdbgarRwWtTm*np\r".char_list()
+  typed = choices.map(choice => "{alphabet[choice % alphabet.size]}").join("")
+  var state = App.new(lesson.built_in(), seed: 1)
+  shown = points_shown(type_keys(edit state, typed).text())
+  expect shown is none or shown == state.data().size
+  _ = type_keys(edit state, "u".repeat(choices.size))
+  expect state.data().is_empty()
+}
