@@ -15,7 +15,7 @@ goal: orange n = 1
 goal: slope < 0
 
 title: Out of thin air
-brief: Blue has no trend. Fake a strong one with one orange point.
+brief: Blue doesn't rise. Fake a strong rise with one orange point.
 goal: groups = 2
 goal: blue n >= 15
 goal: blue r <= 0.1

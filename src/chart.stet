@@ -2,9 +2,9 @@
 import extra/tui { Color, Frame, Style }
 import ./app { App }
 import ./grid { Grid, Pile }
-import ./line
+import ./line { Line }
 import ./look
-import ./points { Coordinate, Group, Point }
+import ./points { Coordinate, Group, Point, Spot }
 import ./stats
 import ./tilt
 
@@ -20,9 +20,13 @@ const line_overhang = 8
 // The plot has its own dark background, so that it reads the same on a light terminal.
 const paper: Color = :numbered(233)
 const ink: Color = :numbered(231)
+const brush_ink: Color = :numbered(246)
 const faint_ink: Color = :numbered(239)
 
 type Cell { glyph: Text = " ", style: Style = Style { background: paper } }
+
+// What's drawn for a group, or for all of the points. The line runs from x = `left` to `right`.
+type Fit { color: Color, mean: Spot, trend: Line?, left: Int, right: Int }
 
 fn Cell.draw(edit self, glyph: Str, color: Color, bold: Bool = false) {
   @glyph = glyph
@@ -44,7 +48,8 @@ pub fn draw(edit frame: Frame, area: Grid, state: App) {
   }
 
   if state.held is none { draw_brush(edit cells, area, state) }
-  draw_fits(edit cells, area, state.data())
+  fits = fits_of(state.data())
+  draw_fits(edit cells, area, fits)
   if state.starred_spot() is some(spot) {
     cells[area.cell_of(spot.x, spot.y)].draw("★", look.star, bold: true)
   }
@@ -70,39 +75,50 @@ pub fn draw(edit frame: Frame, area: Grid, state: App) {
     frame.put(axis_columns + column, area.rows - 1 - row, cell.glyph, cell.style)
   }
 
-  draw_axes(edit frame, area)
+  draw_axes(edit frame, area, fits)
 }
 
 fn draw_brush(edit cells: [Cell], area: Grid, state: App) {
   edge = points.Offset { x: F64(state.brush.radius), y: 0.0 }
   for degrees in 0..360 by 15 {
     spot = state.cursor.plus(edge.turned(F64(degrees).to_radians())) else continue
-    cells[area.cell_of(spot.x, spot.y)].draw("·", look.color(state.group))
+    cells[area.cell_of(spot.x, spot.y)].draw("·", brush_ink)
   }
 }
 
-// Draws each group's line and the overall one, and then their means on top.
-fn draw_fits(edit cells: [Cell], area: Grid, data: [Point]) {
-  var means = List<(Size, Color)>()
-  for group in Group.all.map(group => some(group)) + [none] {
+// The overall fit comes last, so that it's drawn on top.
+fn fits_of(data: [Point]) -> List<Fit> {
+  (Group.all.map(group => some(group)) + [none]).filter_map(group => {
     members = points.members(data, group)
     totals = stats.sums(members)
-    center = totals.center() else continue
-    means.push((area.cell_of(center.x, center.y), ink_of(group)))
-
-    fit = line.fitted(totals) else continue
+    mean = try totals.center()
     (left, right) = if group is none { (0, points.max_coordinate) } else { x_range(members) }
-    for at, dots in fit.dots(area, F64(left - line_overhang), F64(right + line_overhang)) {
-      if dots != 0 { cells[at].draw(line.braille(dots), ink_of(group)) }
+    some(Fit {
+      color: ink_of(group),
+      mean,
+      trend: line.fitted(totals),
+      left: left - line_overhang,
+      right: right + line_overhang,
+    })
+  })
+}
+
+fn draw_fits(edit cells: [Cell], area: Grid, fits: [Fit]) {
+  for fit in fits {
+    trend = fit.trend else continue
+    for at, dots in trend.dots(area, F64(fit.left), F64(fit.right)) {
+      if dots != 0 { cells[at].draw(line.braille(dots), fit.color) }
     }
   }
 
-  for (at, color) in means { cells[at].draw("✚", color, bold: true) }
+  for fit in fits {
+    cells[area.cell_of(fit.mean.x, fit.mean.y)].draw("✚", fit.color, bold: true)
+  }
 }
 
 fn x_range(members: [Point]) -> (Int, Int) {
   xs = members.map(point => point.x)
-  (some(left), some(right)) = (xs.min(), xs.max()) else panic("a group with a line has points")
+  (some(left), some(right)) = (xs.min(), xs.max()) else panic("a group with a mean has points")
   (left, right)
 }
 
@@ -124,12 +140,28 @@ fn pile_glyph(pile: Pile) -> Text {
   if pile.count <= 9 { "{pile.count}" } else { "#" }
 }
 
-fn draw_axes(edit frame: Frame, area: Grid) {
+fn draw_axes(edit frame: Frame, area: Grid, fits: [Fit]) {
   for row in 0..area.rows { frame.put(axis_columns - 1, row, "│", look.muted) }
-  frame.put(axis_columns - 1, area.rows, "└" + "─".repeat(area.columns), look.muted)
+  var x_axis = List.filled(area.columns, '─')
   for tick in ticks {
     label = "{tick}"
     frame.put(0, area.rows - 1 - area.row_of(tick), "{label.pad_start(3)}┤", look.muted)
-    frame.put(axis_columns + area.column_of(tick) + 1 - label.size, area.rows, label, look.muted)
+    for at, digit in label.char_list() {
+      x_axis[area.column_of(tick) + 1 - label.size + at] = digit
+    }
+  }
+
+  frame.put(axis_columns - 1, area.rows, "└", look.muted)
+  for column, glyph in x_axis {
+    frame.put(axis_columns + column, area.rows, "{glyph}", look.muted)
+  }
+
+  // A cloud often covers its own mean, so each mean also colors its place on both axes.
+  for fit in fits {
+    style = Style { color: fit.color, background: paper, bold: true }
+    column = area.column_of(fit.mean.x)
+    glyph = if x_axis[column].is_digit() { x_axis[column] } else { '╋' }
+    frame.put(axis_columns + column, area.rows, "{glyph}", style)
+    frame.put(axis_columns - 1, area.rows - 1 - area.row_of(fit.mean.y), "╋", style)
   }
 }

@@ -26,18 +26,8 @@ pub const strong = Style { bold: true }
 
 // The shades for a point that would raise the slope, and for one that would lower it, weakest
 // first.
-pub const raising: [Color; 4] = [
-  :rgb(56, 24, 20),
-  :rgb(88, 30, 22),
-  :rgb(124, 36, 24),
-  :rgb(165, 42, 26),
-]
+pub const raising: [Color; 4] = [:numbered(52), :numbered(88), :numbered(124), :numbered(160)]
 
-pub const lowering: [Color; 4] = [
-  :rgb(24, 28, 62),
-  :rgb(32, 38, 98),
-  :rgb(42, 48, 138),
-  :rgb(54, 58, 182),
-]
+pub const lowering: [Color; 4] = [:numbered(17), :numbered(18), :numbered(19), :numbered(21)]
 
 pub const star: Color = :numbered(226)

@@ -111,8 +111,14 @@ fn shading_legend(state: App, totals: Sums) {
     swatch("lowers", look.lowering[3]),
     Run { text: " {whose} slope" },
   ])
-  ui.styled_text([caption("  a point here: "), trend(totals.with_point(state.cursor).slope())])
-  ui.styled_text([caption("  at ★ ({star.x}, {star.y}): "), trend(totals.with_point(star).slope())])
+  ui.styled_text([
+    caption("  a point here makes it "),
+    trend(totals.with_point(state.cursor).slope()),
+  ])
+  ui.styled_text([
+    caption("  or at ★ ({star.x}, {star.y}), "),
+    trend(totals.with_point(star).slope()),
+  ])
 }
 
 fn swatch(text: Str, background: Color) -> Run {

@@ -76,6 +76,11 @@ test "a row of points has a flat line across the plot, and its mean is marked" {
   expect glyph_at(screen, 60, 50) == '✚'
 }
 
+test "a mean that's under a point still shows on the axes" {
+  lines = screen_after("hhkk ").lines()
+  expect lines[8].starts_with("   ╋") and lines[21].contains("25─────╋──50")
+}
+
 test "a steep line has no gaps" {
   screen = screen_after("j".repeat(10) + " L" + "k".repeat(20) + " ")
   for y in 0..=100 by 5 { expect glyph_at(screen, 50, y) is '⠁'..='⣿' | '●' | '✚' }
@@ -138,7 +143,7 @@ test "Esc puts held points back, and one undo reverses a whole move" {
 test "the shading stars the strongest spot, and a point there does what was promised" {
   shaded = screen_after("h ll m")
   expect glyph_at(shaded, 40, 0) == '★' and glyph_at(shaded, 60, 100) == '█'
-  expect shaded.contains("at ★ (41, 0): +2.885")
+  expect shaded.contains("at ★ (41, 0), +2.885")
   expect screen_after("h ll * ").contains("slope +2.885")
 }
 
