@@ -52,6 +52,10 @@ test "a screen of any size can be drawn" (columns: u8, rows: u8) {
   _ = screen_after(" lk ", (Int(columns), Int(rows)))
 }
 
+test "the smallest and largest plots can be drawn with everything on" {
+  _ = screen_after("c2llcmg" + each("", "?", "q"), (300, each(4, 5, 6, 7, 120)))
+}
+
 test "a tiny window says what to do" { expect screen_after("", (40, 4)).contains("larger") }
 
 test "one stray point turns the overall trend, and leaves its neighbors' alone" {
