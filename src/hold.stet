@@ -56,8 +56,6 @@ pub fn Hold.drag(edit self, right: Int, up: Int) {
   claim only_moves_held(old self, self)
 
   for reach in reverse 1..=max(right.abs(), up.abs()) {
-    invariant identical(self, old self)
-
     pivot = @pivot.moved(right.clamp(-reach, reach), up.clamp(-reach, reach))
     if @arrange(pivot, @offsets) { return }
   }

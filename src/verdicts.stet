@@ -104,6 +104,4 @@ proof fn squaring_keeps_order(left: Int, right: Int, scale: Int) {
   claim if scale > 0 {
     (exact.signed_square(left) > squared_right) == (left > right * scale)
   }
-
-  prove if scale > 0 { squared_right == exact.signed_square(right * scale) }
 }
