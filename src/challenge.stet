@@ -73,6 +73,12 @@ pub fn Goal.subjects(self, data: [Point]) -> List<Group?> {
 }
 
 pub fn Goal.holds_for(self, data: [Point], subject: Group?) -> Bool {
+  // This ties a goal to the verdicts that are proved in verdicts.stet.
+  claim if subject is none { result == @condition.accepts(@measure.value_for(data)) }
+  claim if subject is some(group) {
+    result == @condition.accepts(@measure.value_for(data.filter(point => point.group == group)))
+  }
+
   @condition.accepts(@measure.value_for(points.members(data, subject)))
 }
 

@@ -53,7 +53,9 @@ test "a screen of any size can be drawn" (columns: u8, rows: u8) {
 }
 
 test "the smallest and largest plots can be drawn with everything on" {
-  _ = screen_after("c2llcmg" + each("", "?", "q"), (300, each(4, 5, 6, 7, 120)))
+  (last_key, text) = each(("", "HOLDING 15"), ("?", "Draw Your Own"), ("q", "Quit without"))
+  expect screen_after("c2llcmg{last_key}", (300, each(5, 6, 7, 120))).contains(text)
+  expect not screen_after("c2llcmg{last_key}", (300, 4)).contains("HOLDING")
 }
 
 test "a tiny window says what to do" { expect screen_after("", (40, 4)).contains("larger") }
