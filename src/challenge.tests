@@ -44,3 +44,10 @@ test "counts include stacked points, and only groups that have points" {
   expect goal(:only(:pink), :count, :exactly, 0).is_met(data)
   expect goal(:overall, :groups, :exactly, 2).is_met(data)
 }
+
+test "a goal about groups counts each color once" (data: List<Point>) {
+  colors = Set.of(data.map(point => point.group)).size
+  met = Relation.all.filter(relation => goal(:overall, :groups, relation, 2).is_met(data))
+  expect met.has(:less) == (colors < 2) and met.has(:more) == (colors > 2)
+  expect Measure.groups.value_for(data)?.rounded(0) == "{colors}"
+}

@@ -38,6 +38,37 @@ pub proof fn counts_and_means_are_judged_exactly(
   }
 }
 
+// A goal about `groups` counts the different colors among the points.
+pub proof fn groups_are_judged_exactly(data: [Point], relation: Relation, target: Target) {
+  spec colors = one_if_used(data, :blue)
+    + one_if_used(data, :orange)
+    + one_if_used(data, :green)
+    + one_if_used(data, :pink)
+  claim Condition.compared(relation, target).accepts(Measure.groups.value_for(data))
+    == compares(colors * 1_000_000, relation, target.units)
+
+  prove points.groups_in(data).size == colors
+  ratio_is_judged_exactly(points.groups_in(data).size, 1, relation, target)
+}
+
+spec fn one_if_used(data: [Point], group: Group) -> Int {
+  if any point in data { point.group == group } { 1 } else { 0 }
+}
+
+// A goal that ends in `undefined` is met by just the data that has no such number.
+pub proof fn undefined_is_judged_exactly(data: [Point], measure: Measure) {
+  spec has_one_x = every p in data { p.x == data[0].x }
+  spec has_one_y = every p in data { p.y == data[0].y }
+  claim Condition.undefined.accepts(measure.value_for(data)) == match measure {
+    :count | :groups => false
+    :mean_x | :mean_y => data.size == 0
+    :slope => has_one_x
+    :correlation => has_one_x or has_one_y
+  }
+
+  stats.undefined_only_without_spread(data)
+}
+
 pub proof fn slope_is_judged_exactly(data: [Point], relation: Relation, target: Target) {
   spec totals = stats.sums(data)
   spec xx = totals.count * totals.xx - totals.x * totals.x
