@@ -1,5 +1,47 @@
-import ./points { Coordinate, Group, Point }
+import ./app { App, Shading }
+import ./challenge { Challenge }
+import ./points { Coordinate, Group, Point, Spot }
 
 pub fn at(pairs: [(Coordinate, Coordinate)], group: Group = :blue) -> List<Point> {
   pairs.map(((x, y)) => Point { x, y, group })
 }
+
+type Dozen = List<Point> where it.size <= 12
+
+// What a student has on the screen.
+pub data Scene {
+  data: Dozen,
+  cursor: Spot = Spot { x: 50, y: 50 },
+  group: Group = :blue,
+  shading: Shading = :off,
+}
+
+// Places the points one by one, as a student would.
+pub fn Scene.app(self, challenges: [Challenge] = []) -> App {
+  var state = App.new(challenges, seed: 1)
+  for point in @data {
+    state.move(point.x - state.cursor.x, point.y - state.cursor.y)
+    state.group = point.group
+    state.place()
+  }
+
+  state.move(@cursor.x - state.cursor.x, @cursor.y - state.cursor.y)
+  state.group = @group
+  while state.shading != @shading { state.next_shading() }
+  state
+}
+
+// Returns the points whose line the shading should be about.
+pub fn Scene.shaded(self) -> List<Point> {
+  match @shading {
+    :off => []
+    :overall => @data
+    :group => @data.filter(point => point.group == @group)
+  }
+}
+
+// Every group has its own slope here, and none of them has the overall one.
+pub const four_slopes = at([(10, 20), (22, 31), (35, 58)], :blue)
+  + at([(60, 90), (85, 72), (85, 72)], :orange)
+  + at([(70, 5), (73, 40)], :green)
+  + at([(20, 80), (24, 60), (27, 45)], :pink)
