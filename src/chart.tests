@@ -91,3 +91,163 @@ test "a point above the right end of a line raises it, and is red" {
   // The glyphs show the same strengths on a terminal with no colors.
   expect [95, 85, 75, 65, 55].map(y => cells[place_of(98, y, standard)].glyph).join("") == "█▓▒░ "
 }
+
+// Blue, orange, green, pink, and white for all of them.
+const inks: [u8; 5] = [39, 208, 41, 205, 231]
+
+fn color_for(group: Group?) -> Color { :numbered(inks[group.map(one => Int(one)) else 4]) }
+
+fn owned_by(group: Group?, data: [Point]) -> List<Point> {
+  data.filter(point => group is none or group == point.group)
+}
+
+const owners: [Group?; 5] = [:blue, :orange, :green, :pink, none]
+
+// A line as the textbook has it, and the values of x that it should be drawn for.
+data Trend { color: Color, x: F64, y: F64, slope: F64, left: F64, right: F64 }
+
+fn trends(data: [Point]) -> List<Trend> {
+  owners.filter_map(group => {
+    own = owned_by(group, data)
+    (x, y) = try textbook.mean(own)
+    xs = own.map(point => point.x)
+    (left, right) = if group is none { (0, 100) } else { (try xs.min(), try xs.max()) }
+    some(Trend {
+      color: color_for(group),
+      x: x.float(),
+      y: y.float(),
+      slope: (try textbook.slope(own)).float(),
+      left: F64(left - 8),
+      right: F64(right + 8),
+    })
+  })
+}
+
+// Says whether the line runs through the square that reaches this far from (x, y).
+fn Trend.crosses(self, x: F64, y: F64, reach: F64) -> Bool {
+  (@y + (x - @x) * @slope - y).abs() <= reach * (1.0 + @slope.abs())
+}
+
+// Returns the middle of each of a braille character's eight dots, in the order of Unicode's bits.
+fn dot_middles(place: Int, area: Grid) -> List<(F64, F64)> {
+  (width, height) = (100.0 / F64(area.columns - 1), 100.0 / F64(area.rows - 1))
+  [(0, 0), (0, 1), (0, 2), (1, 0), (1, 1), (1, 2), (0, 3), (1, 3)].map(
+    ((across, down)) => (
+      (F64(place % area.columns) - 0.25 + 0.5 * F64(across)) * width,
+      (F64(place / area.columns) + 0.375 - 0.25 * F64(down)) * height,
+    )
+  )
+}
+
+// Returns a bit for each dot, or 0 if the cell shows something other than a line.
+fn dots_in(cell: Cell) -> Int {
+  glyph = cell.glyph.char_list()[0]
+  if glyph is '⠁'..='⣿' { Int(glyph) - 0x2800 } else { 0 }
+}
+
+fn check_lines(data: [Point], area: Grid) {
+  cells = plotted(Scene { data }.app(), area)
+  lines = trends(data)
+  half_dot = 12.5 / F64(area.rows - 1)
+  for place, cell in cells {
+    for bit, (x, y) in dot_middles(place, area) {
+      // Each dot is on the line that has its color. The cursor hides the color of its cell.
+      if (dots_in(cell) >> bit) & 1 == 1 {
+        expect lines.any(trend => {
+          (cell.style.reverse or cell.style.color == trend.color)
+            and trend.crosses(x, y, 1.001 * half_dot)
+            and trend.left - 1.001 * half_dot <= x <= trend.right + 1.001 * half_dot
+        })
+      }
+
+      // Where a line passes well inside a dot, only another line or a mark may cover it.
+      for trend in lines {
+        is_in_range = trend.left + half_dot < x < trend.right - half_dot
+        if is_in_range and trend.crosses(x, y, 0.49 * half_dot) {
+          is_covered = cell.style.bold
+            or cell.style.reverse
+            or (dots_in(cell) != 0 and cell.style.color != trend.color)
+          expect is_covered or (dots_in(cell) >> bit) & 1 == 1
+        }
+      }
+    }
+  }
+}
+
+test "each line is drawn where the textbook's runs, and nowhere else" (scene: Scene) {
+  check_lines(scene.data, standard)
+}
+
+test "steep and gentle lines are right on a plot of any size" {
+  check_lines(four_slopes, each_area())
+}
+
+test "a rising line runs from the lower left to the upper right" {
+  cells = plotted(Scene { data: at([(40, 45), (60, 55)]) }.app(), standard)
+  expect dots_in(cells[place_of(10, 30, standard)]) != 0
+  expect dots_in(cells[place_of(90, 70, standard)]) != 0
+  expect dots_in(cells[place_of(10, 70, standard)]) == 0
+}
+
+fn mark_color(cell: Cell) -> Color? {
+  if cell.style.bold { cell.style.color } else { none }
+}
+
+fn check_marks(scene: Scene, area: Grid) {
+  (cells, screen) = (plotted(scene.app(), area), drawn(scene.app(), area))
+
+  // A later mean covers an earlier one.
+  var means = Map<Int, Color>(), x_marks = Map<Int, Color>(), y_marks = Map<Int, Color>()
+  for group in owners {
+    (x, y) = textbook.mean(owned_by(group, scene.data)) else continue
+    place = place_of(textbook.nearest(x, 1), textbook.nearest(y, 1), area)
+    means[place] = color_for(group)
+    x_marks[place % area.columns] = color_for(group)
+    y_marks[place / area.columns] = color_for(group)
+  }
+
+  for place, cell in cells {
+    is_cursor = place == place_of(scene.cursor.x, scene.cursor.y, area)
+    expect cell.style.reverse == is_cursor
+    here = scene.data.filter(point => place_of(point.x, point.y, area) == place)
+    if here.first() is some(first) {
+      count = if here.size >= 10 { "#" } else { "{here.size}" }
+      expect cell.glyph
+        == if here.size == 1 { ["●", "▲", "■", "◆"][Int(first.group)] } else { count }
+      is_mixed = here.any(point => point.group != first.group)
+      expect is_cursor or cell.style.color == color_for(if is_mixed { none } else { first.group })
+    } else if cell.glyph != "★" {
+      expect (cell.glyph == "✚") == means.has(place)
+      expect is_cursor or mark_color(cell) == means.get(place)
+    }
+  }
+
+  for column, cell in screen[area.rows][axis_columns..] {
+    expect mark_color(cell) == x_marks.get(column)
+  }
+
+  for row, line in screen[..area.rows].reversed() {
+    cell = line[axis_columns - 1]
+    expect mark_color(cell) == y_marks.get(row)
+  }
+}
+
+test "each point and each mean is in its cell, in its color" (scene: Scene) {
+  check_marks(scene, each(standard, Grid { columns: 5, rows: 3 }))
+}
+
+test "a pile is counted up to nine, and is white if it's mixed" {
+  pile = List.filled(each(1, 8, 9, 10), Point { x: 20, y: 20, group: :green })
+  check_marks(Scene { data: pile + at([(21, 21)], each(:green, :pink)) }, standard)
+}
+
+test "only the points in hand are highlighted" {
+  var state = Scene { data: four_slopes, group: :green }.app()
+  state.pick_up(:group)
+  state.move(-5, 0)
+  cells = plotted(state, standard)
+  highlighted = List
+    .filled_by(cells.size, place => place)
+    .filter(place => cells[place].style.background == faint_ink)
+  expect highlighted == [place_of(65, 5, standard), place_of(68, 40, standard)]
+}
