@@ -142,6 +142,12 @@ pub fn App.next_shading(edit self) {
 
 // Returns the totals behind the line that's shaded for, or none if the shading is off.
 pub fn App.shaded_sums(self) -> Sums? {
+  claim (result is none) == (@shading is :off)
+  claim if @shading is :overall { result == stats.sums(@data()) }
+  claim if @shading is :group {
+    result == stats.sums(@data().filter(point => point.group == @group))
+  }
+
   match @shading {
     :off => none
     :overall => stats.sums(@data())
@@ -149,7 +155,11 @@ pub fn App.shaded_sums(self) -> Sums? {
   }
 }
 
-pub fn App.starred_spot(self) -> Spot? { tilt.strongest_spot(try @shaded_sums()) }
+pub fn App.starred_spot(self) -> Spot? {
+  claim result == if @shaded_sums() is some(totals) { tilt.strongest_spot(totals) } else { none }
+
+  tilt.strongest_spot(try @shaded_sums())
+}
 
 pub fn App.jump_to_star(edit self) {
   if @shading is :off { @shading = :overall }

@@ -33,6 +33,12 @@ pub fn Sums.with_point(self, spot: Spot) -> Sums {
   }
 }
 
+// The preview of one more point is what placing it would really give.
+pub proof fn preview_comes_true(data: [Point], point: Point, more: [Point]) {
+  require more == data + [point]
+  claim sums(data).with_point(Spot { x: point.x, y: point.y }) == sums(more)
+}
+
 // These are the two variances and the covariance, each multiplied by the square of the count.
 pub fn Sums.x_spread(self) -> i128 { @count * @xx - @x * @x }
 pub fn Sums.y_spread(self) -> i128 { @count * @yy - @y * @y }

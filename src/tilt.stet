@@ -1,8 +1,10 @@
 // How much one more point would change a fitted line's slope.
+part tilt_proofs
+
 import big { Integer }
 import ./grid { Grid }
 import ./line
-import ./points { Spot, max_coordinate }
+import ./points { Point, Spot, max_coordinate }
 import ./stats { Sums }
 
 // The size of a change in slope is `top / bottom`, divided by the old spread of x. That's the same
@@ -10,6 +12,9 @@ import ./stats { Sums }
 type Change { top: Integer, bottom: Integer }
 
 fn change_at(totals: Sums, spot: Spot) -> Change {
+  claim result.top.value() == swing(totals, spot.x, spot.y)
+  claim result.bottom.value() == new_run(totals, spot.x)
+
   after = totals.with_point(spot)
   bottom = Integer.from_i128(after.x_spread())
   new_slope = Integer.from_i128(after.co_spread()).mul(Integer.from_i128(totals.x_spread()))
@@ -24,13 +29,34 @@ fn Change.exceeds(self, other: Change) -> Bool {
 // Returns the spot where a point would change the slope most, or none if the slope is undefined. A
 // tie goes to the leftmost, and then the lowest.
 pub fn strongest_spot(totals: Sums) -> Spot? {
+  claim (result is none) == (totals.slope() is none)
+  claim if result is some(star) and totals.count > 0 {
+    every x in 0..=100 { is_beaten_at_edges(totals, x, star) }
+  }
+
   if totals.slope() is none { return none }
 
   var best = Spot { x: 0, y: 0 }, largest = change_at(totals, best)
-  for x in 0..=max_coordinate {
+  for x in 0..max_coordinate + 1 {
+    invariant largest.top.value() == swing(totals, best.x, best.y)
+    invariant largest.bottom.value() == new_run(totals, best.x)
+    invariant if totals.count > 0 {
+      every done in 0..x { is_beaten_at_edges(totals, done, best) }
+    }
+
     // At any x the new slope is linear in y, so the change is largest at the bottom or the top.
-    for spot in [Spot { x, y: 0 }, Spot { x, y: max_coordinate }] {
+    for at, spot in [Spot { x, y: 0 }, Spot { x, y: max_coordinate }] {
+      invariant largest.top.value() == swing(totals, best.x, best.y)
+      invariant largest.bottom.value() == new_run(totals, best.x)
+      invariant if totals.count > 0 {
+        every done in 0..x { is_beaten_at_edges(totals, done, best) }
+      }
+
+      invariant if totals.count > 0 and at > 0 { tilts_no_more(totals, x, 0, best) }
+      invariant if totals.count > 0 and at > 1 { tilts_no_more(totals, x, 100, best) }
+
       change = change_at(totals, spot)
+      proof stronger_spot_beats_more(totals, best, spot)
       if change.exceeds(largest) { (best, largest) = (spot, change) }
     }
   }
