@@ -38,8 +38,6 @@ pub fn strongest_spot(totals: Sums) -> Spot? {
 
   var best = Spot { x: 0, y: 0 }, largest = change_at(totals, best)
   for x in 0..max_coordinate + 1 {
-    invariant largest.top.value() == swing(totals, best.x, best.y)
-    invariant largest.bottom.value() == new_run(totals, best.x)
     invariant if totals.count > 0 {
       every done in 0..x { is_beaten_at_edges(totals, done, best) }
     }

@@ -52,7 +52,6 @@ pub proof fn no_spot_beats_the_star(
 
   one_more_point(data, ours, with_ours)
   one_more_point(data, rival, with_rival)
-  new_run_is_positive(before, ours.x)
   new_run_is_positive(before, rival.x)
   edges_are_strongest(before, rival.x, rival.y, Spot { x: ours.x, y: ours.y })
 }
@@ -70,6 +69,7 @@ proof fn new_run_is_positive(totals: Sums, x: Int) {
   prove totals.count * new_run(totals, x) == (totals.count + 1) * run(totals) + gap * gap
 }
 
+// The change at any y is a weighted average of those at the bottom and the top.
 proof fn edges_are_strongest(totals: Sums, x: Int, y: Int, star: Spot) {
   require 0 <= y <= 100 and new_run(totals, star.x) > 0 and is_beaten_at_edges(totals, x, star)
   claim tilts_no_more(totals, x, y, star)
@@ -78,15 +78,10 @@ proof fn edges_are_strongest(totals: Sums, x: Int, y: Int, star: Spot) {
   high = new_rise(totals, x, 100) * run(totals) - rise(totals) * new_run(totals, x)
   here = new_rise(totals, x, y) * run(totals) - rise(totals) * new_run(totals, x)
   prove 100 * here == (100 - y) * low + y * high
-  lies_between(low, high, here, y)
   prove swing(totals, x, y) <= swing(totals, x, 0) or swing(totals, x, y) <= swing(totals, x, 100)
 }
 
-proof fn lies_between(low: Int, high: Int, here: Int, y: Int) {
-  require 0 <= y <= 100 and 100 * here == (100 - y) * low + y * high
-  claim low <= here <= high or high <= here <= low
-}
-
+// So the search needn't look back when it finds a stronger spot.
 proof fn stronger_spot_beats_more(totals: Sums, weak: Spot, strong: Spot) {
   spec is_stronger =
     totals.count > 0 and run(totals) > 0 and tilts_no_more(totals, weak.x, weak.y, strong)
@@ -96,20 +91,5 @@ proof fn stronger_spot_beats_more(totals: Sums, weak: Spot, strong: Spot) {
     }
   } by {
     new_run_is_positive(totals, x)
-    new_run_is_positive(totals, weak.x)
-    new_run_is_positive(totals, strong.x)
-    order_of_fractions(
-      swing(totals, x, y),
-      new_run(totals, x),
-      swing(totals, weak.x, weak.y),
-      new_run(totals, weak.x),
-      swing(totals, strong.x, strong.y),
-      new_run(totals, strong.x),
-    )
   }
-}
-
-// If a / b <= c / d <= e / f, then a / b <= e / f.
-proof fn order_of_fractions(a: Int, b: Int, c: Int, d: Int, e: Int, f: Int) {
-  claim if b > 0 and d > 0 and f > 0 and a * d <= c * b and c * f <= e * d { a * f <= e * b }
 }
