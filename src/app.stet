@@ -58,7 +58,7 @@ pub fn App.data(self) -> [Point] {
 pub fn App.move(edit self, right: Int, up: Int) {
   if edit @held is some(held) {
     held.drag(right, up)
-    @cursor = held.pivot
+    @cursor = held.pivot.nearest_spot()
     return
   }
 
@@ -114,7 +114,7 @@ pub fn App.pick_up(edit self, selection: Selection) {
   })
 
   if @held is some(held) {
-    @cursor = held.pivot
+    @cursor = held.pivot.nearest_spot()
     @is_spraying = false
   } else {
     @notice = match selection {

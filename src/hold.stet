@@ -2,7 +2,7 @@
 //
 // Their shape is kept unrounded until they're put down. Rounding after each small turn would wear a
 // cloud out of shape, and small stretches would do nothing at all.
-import ./points { Offset, Point, Spot }
+import ./points { Anchor, Offset, Point, max_coordinate }
 import ./stats
 
 const turn_degrees = 5.0
@@ -13,8 +13,9 @@ pub type Reshape = turn_left | turn_right | wider | narrower | taller | shorter
 pub type Hold {
   // All of the plot's points, with the held ones where they'd be put down.
   pub readonly data: List<Point>,
-  // The spot that the held points turn and stretch around, which starts at their mean.
-  pub readonly pivot: Spot,
+  // What the held points turn and stretch around. It starts at their mean, rounded, so a turn can
+  // leave them all on one side of it, and a drag can then take it off the plot.
+  pub readonly pivot: Anchor,
   // For each point, its place relative to the pivot, or none if it isn't held.
   pub readonly offsets: List<Offset?>,
 }
@@ -36,7 +37,7 @@ pub fn pick_up(data: [Point], is_chosen: fn(Size) -> Bool) -> Hold? {
     none
   })
 
-  Hold { data, pivot, offsets }
+  Hold { data, pivot: pivot.anchor(), offsets }
 }
 
 pub fn Hold.holds(self, at: Size) -> Bool { @offsets[at] is not none }
@@ -51,14 +52,66 @@ pub spec fn only_moves_held(before: Hold, after: Hold) -> Bool {
   }
 }
 
+// The held points have all moved as far as the pivot has.
+spec fn moves_together(before: Hold, after: Hold) -> Bool {
+  after.data.size == before.data.size and every at in 0..before.data.size {
+    if before.offsets[at] is not none {
+      after.data[at].x - before.data[at].x == after.pivot.x - before.pivot.x
+        and after.data[at].y - before.data[at].y == after.pivot.y - before.pivot.y
+    }
+  }
+}
+
+// A step along one axis is the one that was asked for, or else a shorter one that brings a held
+// point to the edge ahead.
+spec fn is_full_step(before: Hold, is_x: Bool, step: Int, asked: Int) -> Bool {
+  step == asked or any at in 0..before.data.size {
+    place = step + if is_x { before.data[at].x } else { before.data[at].y }
+    before.offsets[at] is not none
+      and ((asked < step <= 0 and place == 0) or (0 <= step < asked and place == 100))
+  }
+}
+
+// Shortens a step to the right and up, so that it takes no held point off the plot.
+fn Hold.possible_step(self, right: Int, up: Int) -> (Int, Int) {
+  claim is_full_step(self, true, result.0, right) and is_full_step(self, false, result.1, up)
+  claim every at in 0..@data.size {
+    if @holds(at) {
+      0 <= @data[at].x + result.0 <= 100 and 0 <= @data[at].y + result.1 <= 100
+    }
+  }
+
+  var across = right, upward = up
+  for at, point in @data {
+    invariant is_full_step(self, true, across, right) and is_full_step(self, false, upward, up)
+    invariant every done in 0..at {
+      if @holds(done) {
+        0 <= @data[done].x + across <= 100 and 0 <= @data[done].y + upward <= 100
+      }
+    }
+
+    if not @holds(at) { continue }
+    across = across.clamp(-point.x, max_coordinate - point.x)
+    upward = upward.clamp(-point.y, max_coordinate - point.y)
+  }
+
+  (across, upward)
+}
+
 // Drags as far as it can, so the points stop together when one of them reaches the edge.
 pub fn Hold.drag(edit self, right: Int, up: Int) {
-  claim only_moves_held(old self, self)
+  claim only_moves_held(old self, self) and moves_together(old self, self)
+  claim is_full_step(old self, true, @pivot.x - old @pivot.x, right)
+  claim is_full_step(old self, false, @pivot.y - old @pivot.y, up)
 
-  for reach in reverse 1..=max(right.abs(), up.abs()) {
-    pivot = @pivot.moved(right.clamp(-reach, reach), up.clamp(-reach, reach))
-    if @arrange(pivot, @offsets) { return }
+  (across, upward) = @possible_step(right, up)
+  for at, offset in @offsets {
+    if offset is none { continue }
+    point = @data[at]
+    @data[at] = Point { ..point, x: point.x + across, y: point.y + upward }
   }
+
+  @pivot = Anchor { x: @pivot.x + across, y: @pivot.y + upward }
 }
 
 // Returns false, and changes nothing, if a point would leave the plot.
@@ -66,7 +119,10 @@ pub fn Hold.reshape(edit self, change: Reshape) -> Bool {
   claim only_moves_held(old self, self)
   claim result or identical(self, old self)
 
-  @arrange(@pivot, @offsets.map(offset => offset.map(step => reshaped(step, change))))
+  offsets = @offsets.map(offset => offset.map(step => reshaped(step, change)))
+  data = laid_out(@data, @pivot, offsets) else return false
+  self = Hold { data, pivot: @pivot, offsets }
+  true
 }
 
 fn reshaped(step: Offset, change: Reshape) -> Offset {
@@ -80,16 +136,8 @@ fn reshaped(step: Offset, change: Reshape) -> Offset {
   }
 }
 
-fn Hold.arrange(edit self, pivot: Spot, take offsets: List<Offset?>) -> Bool {
-  require offsets.size == @data.size
-
-  data = laid_out(@data, pivot, offsets) else return false
-  self = Hold { data, pivot, offsets }
-  true
-}
-
 // Returns none if a point would be off the plot.
-fn laid_out(data: [Point], pivot: Spot, offsets: [Offset?]) -> List<Point>? {
+fn laid_out(data: [Point], pivot: Anchor, offsets: [Offset?]) -> List<Point>? {
   require offsets.size == data.size
   claim if result is some(moved) {
     moved.size == data.size and every at in 0..data.size {

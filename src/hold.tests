@@ -50,3 +50,30 @@ test "dragging everything leaves the slope and r exactly as they were" (
   (before, after) = (stats.sums(data), stats.sums(held.data))
   expect after.slope() == before.slope() and after.correlation() == before.correlation()
 }
+
+test "a drag reaches the edge even if the pivot gets there first" {
+  // Their mean rounds to (51, 51), and this turn leaves both of them below that.
+  var held = hold_all(at([(50, 51), (51, 50)]))
+  for _ in 0..9 { expect held.reshape(:turn_left) }
+  expect held.data == at([(50, 50), (52, 50)])
+  for _ in 0..11 { held.drag(0, 5) }
+  expect held.data == at([(50, 100), (52, 100)])
+
+  // They still turn around the same place, so turning back leaves them as they started.
+  for _ in 0..10 { held.drag(0, -5) }
+  for _ in 0..9 { expect held.reshape(:turn_right) }
+  expect held.data == at([(50, 51), (51, 50)])
+}
+
+test "it makes no difference whether points are dragged before or after they're reshaped" (
+  changes: List<Reshape>,
+  right: i8,
+  up: i8,
+) {
+  // Four changes and a drag of 25 keep this cloud away from the edge.
+  var first = hold_all(cloud), second = hold_all(cloud)
+  first.drag(right / 5, up / 5)
+  for change in changes.first_items(4) { expect first.reshape(change) and second.reshape(change) }
+  second.drag(right / 5, up / 5)
+  expect first.data == second.data
+}

@@ -22,7 +22,7 @@ pub fn members(all: [Point], group: Group?) -> List<Point> {
 
 // Stops at the edge of the plot.
 pub fn Spot.moved(self, right: Int, up: Int) -> Spot {
-  Spot { x: (@x + right).clamp(0, max_coordinate), y: (@y + up).clamp(0, max_coordinate) }
+  Anchor { x: @x + right, y: @y + up }.nearest_spot()
 }
 
 pub fn Spot.squared_distance(self, point: Point) -> Int {
@@ -42,12 +42,23 @@ pub fn Offset.turned(self, radians: F64) -> Offset {
   Offset { x: @x * cos - @y * sin, y: @x * sin + @y * cos }
 }
 
-// Rounds to whole numbers, and returns none if that's off the plot.
-pub fn Spot.plus(self, offset: Offset) -> Spot? {
-  right = try offset.x.round().to_int(-max_coordinate, max_coordinate)
-  up = try offset.y.round().to_int(-max_coordinate, max_coordinate)
-  Spot { x: try Coordinate.of(@x + right), y: try Coordinate.of(@y + up) }
+// Like a spot, but it may be off the plot.
+pub data Anchor { x: Int, y: Int }
+
+pub fn Spot.anchor(self) -> Anchor { Anchor { x: @x, y: @y } }
+
+pub fn Anchor.nearest_spot(self) -> Spot {
+  Spot { x: @x.clamp(0, max_coordinate), y: @y.clamp(0, max_coordinate) }
 }
+
+// Rounds to whole numbers, and returns none if that's off the plot.
+pub fn Anchor.plus(self, offset: Offset) -> Spot? {
+  right = try offset.x.round().to_int(-@x, max_coordinate - @x)
+  up = try offset.y.round().to_int(-@y, max_coordinate - @y)
+  Spot { x: @x + right, y: @y + up }
+}
+
+pub fn Spot.plus(self, offset: Offset) -> Spot? { @anchor().plus(offset) }
 
 // Returns the groups that have points.
 pub fn groups_in(all: [Point]) -> List<Group> {
