@@ -38,6 +38,9 @@ pub type App {
   history: History = History.new(),
   rng: Rng,
 }
+  // Nothing is drawn, erased or undone under points that are in hand, so putting them down or back
+  // can't lose any.
+  claim if @held is some(held) { held.is_move_of(@history.current) }
 
 pub fn App.new(challenges: [Challenge], seed: Int) -> App {
   App { challenges: challenges + [free_play], rng: random.new(seed) }
@@ -66,13 +69,27 @@ pub fn App.move(edit self, right: Int, up: Int) {
   if @is_spraying { @spray() }
 }
 
-pub fn App.place(edit self) { @history.add([@cursor.point_in(@group)]) }
+pub fn App.place(edit self) {
+  proved require @held is none
 
-pub fn App.stamp(edit self) { @history.add(@brush.cloud(@cursor, @group, edit @rng)) }
+  @history.add([@cursor.point_in(@group)])
+}
 
-fn App.spray(edit self) { @history.add(@brush.spray(@cursor, @group, edit @rng)) }
+pub fn App.stamp(edit self) {
+  proved require @held is none
+
+  @history.add(@brush.cloud(@cursor, @group, edit @rng))
+}
+
+fn App.spray(edit self) {
+  proved require @held is none
+
+  @history.add(@brush.spray(@cursor, @group, edit @rng))
+}
 
 pub fn App.toggle_spray(edit self) {
+  proved require @held is none
+
   @is_spraying = not @is_spraying
   if @is_spraying { @spray() }
 }
@@ -80,6 +97,8 @@ pub fn App.toggle_spray(edit self) {
 pub fn App.stop_spraying(edit self) { @is_spraying = false }
 
 pub fn App.erase_nearest(edit self) {
+  proved require @held is none
+
   match @brush.nearest(@cursor, @data()) {
     some(at) => @history.set(@data()[..at] + @data()[at + 1..])
     none => @notice = nothing_in_reach
@@ -87,23 +106,34 @@ pub fn App.erase_nearest(edit self) {
 }
 
 pub fn App.erase_under_brush(edit self) {
+  proved require @held is none
+
   @history.set(@data().filter(point => not @brush.covers(@cursor, point)))
 }
 
 pub fn App.clear(edit self) {
+  proved require @held is none
+
   @history.set([])
   @notice = "Cleared. Press u to undo."
 }
 
 pub fn App.undo(edit self) {
+  proved require @held is none
+
   if not @history.undo() { @notice = "There's nothing to undo." }
 }
 
 pub fn App.redo(edit self) {
+  proved require @held is none
+
   if not @history.redo() { @notice = "There's nothing to redo." }
 }
 
 pub fn App.pick_up(edit self, selection: Selection) {
+  proved require @held is none
+  claim @data() == old @data()
+
   data = @history.current
   nearest = @brush.nearest(@cursor, data)
   @held = hold.pick_up(data, at => match selection {
@@ -131,6 +161,8 @@ pub fn App.reshape(edit self, change: Reshape) {
 }
 
 pub fn App.put_down(edit self) {
+  claim @held is none and @data() == old @data()
+
   if @held.take() is some(held) { @history.set(held.data) }
 }
 

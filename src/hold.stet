@@ -52,6 +52,14 @@ pub spec fn only_moves_held(before: Hold, after: Hold) -> Bool {
   }
 }
 
+// These are the points of `original`, with their groups, and those that aren't held are in place.
+pub spec fn Hold.is_move_of(self, original: [Point]) -> Bool {
+  @data.size == original.size and every at in 0..original.size {
+    @data[at].group == original[at].group
+      and (@offsets[at] is not none or @data[at] == original[at])
+  }
+}
+
 // The held points have all moved as far as the pivot has.
 spec fn moves_together(before: Hold, after: Hold) -> Bool {
   after.data.size == before.data.size and every at in 0..before.data.size {

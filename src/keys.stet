@@ -18,6 +18,9 @@ fn movement(key: Key, mods: Mods) -> (Int, Int)? {
 
 // Returns false if the key means nothing here.
 pub fn press(edit state: App, key: Key, mods: Mods) -> Bool {
+  // While points are in hand, no key loses a point, recolors one, or moves one that isn't held.
+  claim if old state.held is some(held) { held.is_move_of(state.data()) }
+
   if mods is not :plain | :shift { return false }
   state.notice.clear()
   if movement(key, mods) is some((right, up)) {
@@ -50,6 +53,8 @@ fn press_while_holding(edit state: App, key: Key) -> Bool {
 }
 
 fn press_to_draw(edit state: App, key: Key) -> Bool {
+  proved require state.held is none
+
   match key {
     :char(' ') => state.place()
     :char('s') => state.toggle_spray()
