@@ -23,6 +23,7 @@ Options is cli.Cli { challenges as "--challenges FILE", out as "--out FOLDER" }
 // The only files that it writes are new ones, and those are designs that have been judged.
 claim never uses files except [io.read_text, io.make_folders, io.save_new]
 claim never uses io.save_new except [designs.save]
+claim never uses designs.save except [view.export]
 
 // How long the program has to finish after a signal such as SIGTERM.
 const time_to_stop = 5s

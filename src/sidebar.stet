@@ -23,20 +23,28 @@ pub fn show(state: App) {
 }
 
 fn challenge_card(state: App) {
+  spec goals = state.challenge().goals
+  claim (solved_banner called)
+    == (goals.size > 0 and every goal in goals { goal.is_met(state.data()) })
+
   current = state.challenge()
   number = caption("{state.challenge_index + 1}/{state.challenges.size} ")
   ui.styled_text([number, Run { text: current.title, style: look.strong }, caption("  n next")])
   if not current.brief.is_empty() { ui.text(current.brief) }
   for goal in current.goals { goal_row(goal, state.data()) }
   if not current.goals.is_empty() and current.is_met(state.data()) {
-    ui.label(" Solved! Press e to save it.", style: Style {
-      color: :green,
-      bold: true,
-      reverse: true,
-    })
+    solved_banner()
   } else {
     ui.separator()
   }
+}
+
+fn solved_banner() {
+  ui.label(" Solved! Press e to save it.", style: Style {
+    color: :green,
+    bold: true,
+    reverse: true,
+  })
 }
 
 fn goal_row(goal: Goal, data: [Point]) {
