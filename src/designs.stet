@@ -11,6 +11,8 @@ pub data NotMet {}
 
 // A stacked point gets a row of its own. No cell ever needs quotes.
 pub fn to_table(data: [Point]) -> Text {
+  claim result == "x,y,group\n" + data.map(p => "{p.x},{p.y},{p.group.name}\n").join("")
+
   var text = "x,y,group\n"
   for point in data { text.add("{point.x},{point.y},{point.group.name}\n") }
   text

@@ -57,6 +57,10 @@ fn values_in(cell: Size, cells: Columns) -> (Coordinate, Coordinate) {
 pub fn Grid.piles(self, data: [Point]) -> List<Pile> {
   // No point is hidden by another.
   claim result.sum(pile => pile.count) == data.size
+  claim result.size == @columns * @rows
+  claim every cell in 0..result.size {
+    result[cell].count == data.count(point => @cell_of(point.x, point.y) == cell)
+  }
 
   var piles = List.filled(@columns * @rows, Pile {})
   for point in data {

@@ -16,6 +16,9 @@ pub fn slope(totals: Sums) -> F64? {
 }
 
 pub fn fitted(totals: Sums) -> Line? {
+  // A line is drawn exactly when the sidebar has a slope for it.
+  claim (result is none) == (totals.slope() is none)
+
   Line {
     mean_x: F64(totals.x) / F64(totals.count),
     mean_y: F64(totals.y) / F64(totals.count),

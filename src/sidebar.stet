@@ -136,6 +136,8 @@ fn swatch(text: Str, background: Color) -> Run {
 fn caption(text: Str) -> Run { Run { text, style: look.muted } }
 
 fn trend(value: Exact?) -> Run {
+  claim (result.text == "undefined") == (value is none)
+
   number = value else return Run { text: "undefined" }
   Run { text: number.rounded_with_sign(3), style: look.strong }
 }

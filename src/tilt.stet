@@ -65,6 +65,8 @@ pub fn strongest_spot(totals: Sums) -> Spot? {
 // Returns the largest change that a point in each cell would make, as a share from -1 to 1 of the
 // largest anywhere. Returns none if the slope is undefined.
 pub fn shares(totals: Sums, area: Grid) -> List<F64>? {
+  claim (result is none) == (totals.slope() is none)
+
   before = try line.slope(totals)
   var cells = List.filled(area.columns * area.rows, 0.0), largest = 0.0
   for at in 0..cells.size {
