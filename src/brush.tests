@@ -31,3 +31,51 @@ test "the nearest point has to be under the brush, and is the top of its stack" 
   expect Brush {}.nearest(middle, at([(65, 50)])) == 0
   expect Brush {}.nearest(middle, at([(66, 50)])) is none
 }
+
+// Returns the points' mean and root mean square distance from the middle, along an axis.
+fn spread_along(data: [Point], degrees: F64) -> (F64, F64) {
+  (cos, sin) = (degrees.to_radians().cos(), degrees.to_radians().sin())
+  var total = 0.0, squares = 0.0
+  for point in data {
+    along = F64(point.x - 50) * cos + F64(point.y - 50) * sin
+    total += along
+    squares += along * along
+  }
+
+  (total / F64(data.size), (squares / F64(data.size)).sqrt())
+}
+
+// Along each of its axes, an evenly filled ellipse has a deviation of half that axis's radius. With
+// thousands of points, chance moves these numbers by about 0.25.
+fn check_ellipse(data: [Point], degrees: F64, long_radius: F64, short_radius: F64) {
+  for (angle, radius) in [(degrees, long_radius), (degrees + 90.0, short_radius)] {
+    (mean, deviation) = spread_along(data, angle)
+    expect mean.abs() < 1.0 and (deviation - radius / 2.0).abs() < 0.6
+  }
+}
+
+test "each cloud evenly fills the ellipse that it's named for" {
+  (shape, degrees, short_radius) = each(
+    (Shape.rising, 45.0, 12.0),
+    (Shape.falling, 135.0, 12.0),
+    (Shape.round, 0.0, 40.0),
+    (Shape.flat, 0.0, 12.0),
+    (Shape.upright, 90.0, 12.0),
+  )
+
+  var rng = random.new(1), data = List<Point>()
+  for _ in 0..400 {
+    data += Brush { radius: 40, shape }.cloud(middle, :blue, edit rng)
+  }
+
+  check_ellipse(data, degrees, 40.0, short_radius)
+}
+
+test "the spray is round, whatever the cloud's shape" {
+  var rng = random.new(1), data = List<Point>()
+  for _ in 0..2000 {
+    data += Brush { radius: 40, shape: :flat }.spray(middle, :blue, edit rng)
+  }
+
+  check_ellipse(data, 0.0, 40.0, 40.0)
+}

@@ -1,4 +1,5 @@
 import ./helpers { at }
+import ./textbook
 
 const cloud = at([(40, 45), (47, 58), (50, 50), (51, 50), (51, 50), (63, 52)])
 
@@ -76,4 +77,45 @@ test "it makes no difference whether points are dragged before or after they're 
   for change in changes.first_items(4) { expect first.reshape(change) and second.reshape(change) }
   second.drag(right / 5, up / 5)
   expect first.data == second.data
+}
+
+// Takes a step from the pivot through one change, by the numbers in NOTES.md.
+fn modeled(x: F64, y: F64, change: Reshape) -> (F64, F64) {
+  (length, angle, turn) = (x.hypot(y), y.atan2(x), 5.0.to_radians())
+  match change {
+    :turn_left => (length * (angle + turn).cos(), length * (angle + turn).sin())
+    :turn_right => (length * (angle - turn).cos(), length * (angle - turn).sin())
+    :wider => (x * 1.1, y)
+    :narrower => (x / 1.1, y)
+    :taller => (x, y * 1.1)
+    :shorter => (x, y / 1.1)
+  }
+}
+
+test "held points follow their unrounded shape, and only the edge refuses a change" (
+  data: List<Point>,
+  changes: List<Reshape>,
+) {
+  var held = pick_up(data, at => data[at].group != :blue) else return
+  chosen = data.filter(point => point.group != :blue)
+  (mean_x, mean_y) = textbook.mean(chosen) else panic("some are held")
+  (pivot_x, pivot_y) = (F64(textbook.nearest(mean_x, 1)), F64(textbook.nearest(mean_y, 1)))
+  var steps = chosen.map(point => (F64(point.x) - pivot_x, F64(point.y) - pivot_y))
+  for change in changes {
+    next = steps.map(((x, y)) => modeled(x, y, change))
+    if held.reshape(change) {
+      steps = next
+    } else {
+      expect next.any(
+        ((x, y)) => max((pivot_x + x - 50.0).abs(), (pivot_y + y - 50.0).abs()) > 50.499999
+      )
+    }
+
+    for index, point in held.data.filter(one => one.group != :blue) {
+      expect (F64(point.x) - pivot_x - steps[index].0).abs() < 0.500001
+      expect (F64(point.y) - pivot_y - steps[index].1).abs() < 0.500001
+    }
+  }
+
+  expect held.count() == chosen.size
 }
