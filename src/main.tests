@@ -60,3 +60,14 @@ test "designs go in the folder that's asked for" {
   Stdin.after(1s, "p eq")
   expect main() == 0 and Fs.files["class/ann/free-play-1.csv"] == "x,y,group\n50,50,blue\n"
 }
+
+test "Esc and a quick second key are two keys" {
+  run_as_written()
+  Stdin.after(1s, "p dk\x1beq")
+  expect main() == 0 and Fs.files["designs/free-play-1.csv"] == "x,y,group\n50,50,blue\n"
+}
+
+test "an unknown option stops the program before it draws" {
+  Env.arguments = ["--colour"]
+  expect main() == 2 and Stdout.out.is_empty()
+}

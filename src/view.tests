@@ -29,6 +29,14 @@ fn glyph_at(screen: Str, x: Int, y: Int) -> Char {
   screen.lines()[20 - y / 5].pad_end(80).char_list()[4 + x * 2 / 5]
 }
 
+const whole_screen: [u8] = embed "screen.txt"
+
+// This is what checks the axes, the brush's outline and the layout.
+test "a whole screen" {
+  screen = screen_after("hhhhhhjjjj llk llkk 2llllllkkkk  lljjjj hhhhjjjjjj")
+  expect screen.lines() == whole_screen.utf8_lossy().lines()
+}
+
 test "the cursor moves by five, or by one with Shift, and stops at the edge" {
   expect screen_after("\x1b[C\x1b[A\x1b[A").contains("(55, 60)")
   expect screen_after("\x1b[1;2D\x1b[1;2B").contains("(49, 49)")
@@ -46,6 +54,18 @@ test "points that share a cell are counted" {
   expect glyph_at(screen_after("  K2 "), 50, 50) == '3'
   crowded = screen_after(" ".repeat(12))
   expect glyph_at(crowded, 50, 50) == '#' and crowded.contains("12 points in this cell")
+}
+
+test "the status line counts only the cursor's cell" {
+  scene = "   kk 2llll  "
+  expect screen_after(scene).contains("(70, 60)  brush 15, rising cloud  2 points in this cell")
+  expect screen_after("{scene}hhhh").contains("1 point in this cell")
+  expect not screen_after("{scene}jj").contains("in this cell")
+}
+
+test "a narrow window shrinks the plot, and not the sidebar" {
+  expect screen_after("", (70, 40)).lines()[0].ends_with("· 1/9 Uphill  n next")
+  expect screen_after("", (70, 40)).lines()[16] == "   └0──────25─────50──────75────100"
 }
 
 test "a screen of any size can be drawn" (columns: u8, rows: u8) {
@@ -119,6 +139,24 @@ test "each edit can be undone and redone" {
   expect data_after("c{key}uU") == data_after("c{key}")
 }
 
+test "a notice says why a key did nothing, and lasts until the next key" {
+  (typed, notice) = each(
+    ("u", "nothing to undo"),
+    (" U", "nothing to redo"),
+    (" C", "Press u to undo"),
+    ("a", "no points yet"),
+    ("h".repeat(10) + " l aw" + "w".repeat(5), "off the plot"),
+  )
+
+  expect screen_after(typed).contains(notice)
+  expect not screen_after("{typed}k").contains(notice)
+}
+
+test "a key that works leaves no notice" {
+  expect screen_after(each(" u", " uU")).contains("brush 15")
+  expect screen_after(" l aw").contains("HOLDING 2")
+}
+
 test "each way of picking up takes its own points" {
   scene = "  2l 1llll hhhhh"
   expect data_after("{scene}dk\r").map(point => point.y) == [50, 55, 50, 50]
@@ -131,6 +169,7 @@ test "each way of picking up takes its own points" {
 test "the numbers follow points that are still in hand" {
   screen = screen_after(" ll dkkkk")
   expect screen.contains("HOLDING 1") and screen.contains("slope +2.000")
+  expect screen.contains("Enter put down")
 }
 
 test "the keys turn and stretch the way that they say" {
@@ -223,6 +262,32 @@ test "the help fits on a standard screen, and the key that closes it does nothin
 test "q asks first only if points would be lost" {
   expect screen_after(each("cq", "pce q", "pcegkq")).contains("Quit without saving")
   expect not screen_after(each("q", "pceq", "cqn")).contains("Quit without saving")
+}
+
+fn quits_after(typed: Str) -> Bool {
+  var state = App.new(lesson.built_in(), seed: 1), session = ui.Session.new((80, 24))
+  session.send_keys(typed, uses_alt: false)
+  _ = session.render((edit provider) => with ui.View = edit provider {
+    show(edit state, "designs")
+  })
+
+  session.has_quit()
+}
+
+test "only y gives up unsaved points" {
+  expect quits_after(each("q", "cqy", "pceq", "pce uq", "cCq"))
+  expect not quits_after(each("cq", "cqn", "cqq", "cq\r", "cy", "cqny", "ceq"))
+  expect screen_after("cq").contains("Press y to quit")
+}
+
+test "points that couldn't be saved are still unsaved" {
+  Fs.free_bytes = 0
+  expect not quits_after("pceq")
+}
+
+test "a key that closes a dialog doesn't save" {
+  _ = screen_after(each("pc?e", "pcqe"))
+  expect Fs.files.size == 0
 }
 
 type Choices = List<u8> where it.size <= 40
