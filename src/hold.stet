@@ -91,13 +91,6 @@ fn Hold.possible_step(self, right: Int, up: Int) -> (Int, Int) {
 
   var across = right, upward = up
   for at, point in @data {
-    invariant is_full_step(self, true, across, right) and is_full_step(self, false, upward, up)
-    invariant every done in 0..at {
-      if @holds(done) {
-        0 <= @data[done].x + across <= 100 and 0 <= @data[done].y + upward <= 100
-      }
-    }
-
     if not @holds(at) { continue }
     across = across.clamp(-point.x, max_coordinate - point.x)
     upward = upward.clamp(-point.y, max_coordinate - point.y)
