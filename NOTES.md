@@ -22,10 +22,10 @@
 - A goal about `each` group covers the groups that have points, and an empty plot doesn't meet it.
 - A cell with several points shows their count, or `#` from ten up, in white if their groups differ. The status line has the full count for the cursor's cell. Points cover lines, means and the star.
 - A cloud has 15 points, and each puff of spray has 3. Near an edge they all still land on the plot.
-- Held points turn by 5° or stretch by 10% around their mean, rounded to a whole spot. They keep their unrounded shape until they're put down, but the statistics, the judging and a save use the whole numbers on the screen.
+- Held points turn by 5° or stretch by 10% around the mean that they had when they were picked up, rounded to a whole spot. That pivot is dragged with them, and the cursor follows it as far as the edge. They keep their unrounded shape until they're put down, but the statistics, the judging and a save use the whole numbers on the screen.
 - A drag stops when a held point reaches the edge. A turn or a stretch that would pass the edge is refused.
 - One undo reverses one puff of spray, or everything from picking points up to putting them down.
-- A cell is shaded for its strongest spot, in fifths of the strongest anywhere. A tie for the star goes to the leftmost spot, and then the lowest. An undefined slope has no shading.
+- A cell is shaded for its strongest spot, in fifths of the strongest anywhere, and the weakest fifth is left bare. A tie for the star goes to the leftmost spot, and then the lowest. An undefined slope has no shading.
 - The points stay when the challenge changes. In free play, any design can be saved.
 - `q` asks first if the plot has points that aren't the last design saved. Ctrl-C doesn't ask.
 - A mistake in a file of challenges stops the program with its line number and exit code 2.
