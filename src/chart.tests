@@ -251,3 +251,12 @@ test "only the points in hand are highlighted" {
     .filter(place => cells[place].style.background == faint_ink)
   expect highlighted == [place_of(65, 5, standard), place_of(68, 40, standard)]
 }
+
+test "the cursor is a white block on the deepest shade too" {
+  corner = Spot { x: 95, y: 95 }
+  scene = Scene { data: at([(0, 50), (100, 50)]), cursor: corner, shading: :overall }
+  cell = plotted(scene.app(), standard)[place_of(corner.x, corner.y, standard)]
+
+  // A reversed full block is all background.
+  expect cell.style.reverse and cell.glyph != "█"
+}
