@@ -260,3 +260,21 @@ test "the cursor is a white block on the deepest shade too" {
   // A reversed full block is all background.
   expect cell.style.reverse and cell.glyph != "█"
 }
+
+// Returns the colors that fill a cell. A mark is thin, but a shade's glyph covers the background.
+fn fill_of(cell: Cell) -> List<Color> {
+  (color, background) = (cell.style.color, cell.style.background)
+  (front, back) = if cell.style.reverse { (background, color) } else { (color, background) }
+  match cell.glyph {
+    "█" => [front]
+    "░" | "▒" | "▓" => [front, back]
+    else => [back]
+  }
+}
+
+test "the cursor's cell is the only white one, whatever is under it" (scene: Scene) {
+  for place, cell in plotted(scene.app(), standard) {
+    is_cursor = place == place_of(scene.cursor.x, scene.cursor.y, standard)
+    expect (fill_of(cell) == [color_for(none)]) == is_cursor
+  }
+}
