@@ -26,6 +26,7 @@
 - A drag stops when a held point reaches the edge. A turn or a stretch that would pass the edge is refused.
 - One undo reverses one puff of spray, or everything from picking points up to putting them down.
 - A cell is shaded for its strongest spot, in fifths of the strongest anywhere, and the weakest fifth is left bare. A tie for the star goes to the leftmost spot, and then the lowest. An undefined slope has no shading.
+- The cursor is a white block. On a terminal with no colors, it has a `×` when it's over a shade.
 - The points stay when the challenge changes. In free play, any design can be saved.
 - `q` asks first if the plot has points that aren't the last design saved. Ctrl-C doesn't ask.
 - A mistake in a file of challenges stops the program with its line number and exit code 2.

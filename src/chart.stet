@@ -132,7 +132,12 @@ fn Cell.shade(edit self, share: F64) {
 }
 
 fn Cell.show_cursor(edit self) {
+  is_shade = @style.color == @style.background
   @style = Style { color: ink, background: paper, reverse: true }
+
+  // A reversed shade would look like just another shade. This cross is white on white, so it too is
+  // seen only on a terminal with no colors.
+  if is_shade { (@glyph, @style.background) = ("×", ink) }
 }
 
 fn pile_glyph(pile: Pile) -> Text {
