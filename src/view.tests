@@ -7,10 +7,15 @@ import ./points { Point }
 
 with Fs, Disk, FileInfo, FileControl = FakeDisk.new()
 
-fn type_keys(edit state: App, typed: Str, size: (Int, Int) = (80, 24)) -> Frame {
+fn type_keys(
+  edit state: App,
+  typed: Str,
+  size: (Int, Int) = (80, 24),
+  folder: Path = "designs",
+) -> Frame {
   var session = ui.Session.new(size)
   session.send_keys(typed, uses_alt: false)
-  session.render((edit provider) => with ui.View = edit provider { show(edit state, "designs") })
+  session.render((edit provider) => with ui.View = edit provider { show(edit state, folder) })
 }
 
 fn screen_after(typed: Str, size: (Int, Int) = (80, 24)) -> Text {
@@ -252,6 +257,16 @@ test "a full disk is reported, and the design stays on the screen" {
   Fs.free_bytes = 0
   screen = screen_after("pce")
   expect screen.contains("Not saved") and screen.contains("n 15")
+}
+
+fn screen_saving_in(folder: Path, typed: Str, size: (Int, Int) = (80, 24)) -> Text {
+  var state = App.new([], seed: 1)
+  type_keys(edit state, typed, size, folder).text()
+}
+
+test "a long folder name doesn't hide why a design wasn't saved" {
+  Fs.free_bytes = 0
+  expect screen_saving_in("statistics-101/spring/period-3/week-1/annabel", "ce").contains("full")
 }
 
 test "the help fits on a standard screen, and the key that closes it does nothing else" {
