@@ -269,6 +269,27 @@ test "a long folder name doesn't hide why a design wasn't saved" {
   expect screen_saving_in("statistics-101/spring/period-3/week-1/annabel", "ce").contains("full")
 }
 
+// With fewer than 42 columns there's no plot.
+type WindowWidth = Int where 42 <= it <= 120
+
+type NameLength = Int where 1 <= it <= 120
+
+test "all of the status can be read" (columns: WindowWidth, length: NameLength) {
+  folder = "f".repeat(length)
+  (typed, status) = each(
+    (" ".repeat(12), "● blue  (50, 50)  brush 15, rising cloud  12 points in this cell"),
+    ("2g", "There are no orange points. Choose a group with 1 to 4."),
+    (" e", "Saved free-play-1.csv in ./{folder}"),
+    (" e", "Not saved: \"./{folder}/free-play-1.csv\": the disk is full"),
+  )
+
+  if status.ends_with("full") { Fs.free_bytes = 0 }
+  screen = screen_saving_in("./{folder}", typed, (columns, each(10, 24)))
+
+  // A row may break anywhere.
+  expect screen.words().list().join("").contains(status.words().list().join(""))
+}
+
 test "the help fits on a standard screen, and the key that closes it does nothing else" {
   expect screen_after("?").contains("Draw Your Own Data") and screen_after("?").contains("any key")
   expect screen_after("?c") == screen_after("")
