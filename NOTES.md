@@ -21,6 +21,7 @@
 - Where a rounded number would seem to contradict a goal's verdict, the goal says "just under", "just over" or "exactly".
 - A goal about `each` group covers the groups that have points, and an empty plot doesn't meet it.
 - A cell with several points shows their count, or `#` from ten up, in white if their groups differ. The status line has the full count for the cursor's cell. Points cover lines, means and the star.
+- A status or a notice that's too long for its row wraps over the list of keys, and then over the bottom of the plot. A notice lasts until the next key.
 - A cloud has 15 points, and each puff of spray has 3. Near an edge they all still land on the plot.
 - Held points turn by 5° or stretch by 10% around the mean that they had when they were picked up, rounded to a whole spot. That pivot is dragged with them, and the cursor follows it as far as the edge. They keep their unrounded shape until they're put down, but the statistics, the judging and a save use the whole numbers on the screen.
 - A drag stops when a held point reaches the edge. A turn or a stretch that would pass the edge is refused.

@@ -31,7 +31,10 @@ pub fn show(edit state: App, folder: Path) {
   ui.with_size((columns, rows) => {
     plot_columns = columns - chart.axis_columns - 1 - sidebar_columns
     match grid.fitting(plot_columns, rows - chart.axis_rows - footer_rows) {
-      some(area) => workspace(state, area)
+      some(area) => {
+        workspace(state, area)
+        footer(state, area, columns)
+      }
       none => ui.text("Make the window larger to see the plot.")
     }
   })
@@ -94,13 +97,19 @@ fn workspace(state: App, area: Grid) {
     ui.canvas(width: :fixed(width), (edit frame) => chart.draw(edit frame, area, state))
     sidebar.show(state)
   })
-
-  status_line(state, area)
-  ui.label(if state.held is none { drawing_keys } else { holding_keys }, style: look.muted)
 }
 
-fn status_line(state: App, area: Grid) {
-  if not state.notice.is_empty() { return ui.label(state.notice, style: look.strong) }
+// A status that's too long for its row takes the keys' row, and then the bottom of the workspace.
+fn footer(state: App, area: Grid, columns: Size) {
+  status = status_line(state, area)
+  ui.styled_text(status)
+  if tui.wrap(status, columns).size < footer_rows {
+    ui.label(if state.held is none { drawing_keys } else { holding_keys }, style: look.muted)
+  }
+}
+
+fn status_line(state: App, area: Grid) -> List<Run> {
+  if not state.notice.is_empty() { return [Run { text: state.notice, style: look.strong }] }
 
   cursor = state.cursor
   cell = area.cell_of(cursor.x, cursor.y)
@@ -115,7 +124,7 @@ fn status_line(state: App, area: Grid) {
     runs.push(Run { text: "  {count.with_noun("point", "points")} in this cell" })
   }
 
-  ui.styled_text(runs, wraps: false)
+  runs
 }
 
 fn tool_name(state: App) -> Text {
