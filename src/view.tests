@@ -73,6 +73,10 @@ test "a narrow window shrinks the plot, and not the sidebar" {
   expect screen_after("", (70, 40)).lines()[16] == "   └0──────25─────50──────75────100"
 }
 
+test "a small plot has fewer labels" {
+  expect screen_after("", (50, 24)).lines()[6].starts_with("   └0───50──100")
+}
+
 test "a screen of any size can be drawn" (columns: u8, rows: u8) {
   _ = screen_after(" lk ", (Int(columns), Int(rows)))
 }
