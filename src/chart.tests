@@ -278,3 +278,29 @@ test "the cursor's cell is the only white one, whatever is under it" (scene: Sce
     expect (fill_of(cell) == [color_for(none)]) == is_cursor
   }
 }
+
+test "at every size, each axis starts at 0, and each label is a tick in its own place" {
+  area = grid.fitting(999, each(2..=101)) else panic("it fits")
+  lines = drawn(Scene { data: [] }.app(), area).map(row => row.map(cell => cell.glyph))
+  var xs = List<Int>(), ys = List<Int>(), digits = ""
+  for column, glyph in lines[area.rows][axis_columns..] + ["─"] {
+    if glyph != "─" {
+      digits.add(glyph)
+    } else if replace(edit digits, "").to_int() is some(x) {
+      expect place_of(x, 0, area) == column - 1
+      xs.push(x)
+    }
+  }
+
+  for row, line in lines[..area.rows].reversed() {
+    y = line[..3].join("").trim().to_int() else continue
+    expect place_of(0, y, area) == row * area.columns
+    ys.push(y)
+  }
+
+  expect (xs + ys).all(label => label is 0 | 25 | 50 | 75 | 100)
+  expect xs.first() == 0 and ys.first() == 0 and ys.last() == 100
+
+  // "0─100" takes five columns.
+  expect xs.last() == 100 or area.columns < 5
+}
