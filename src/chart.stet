@@ -145,12 +145,22 @@ fn pile_glyph(pile: Pile) -> Text {
   if pile.count <= 9 { "{pile.count}" } else { "#" }
 }
 
+// Leaves out every other tick until there are `room` cells from each label to the next.
+fn labeled_ticks(cells: grid.Columns, room: Size) -> List<Coordinate> {
+  var spacing: Int = ticks[1]
+  while spacing * (cells - 1) < room * points.max_coordinate { spacing *= 2 }
+  ticks.filter(tick => tick % spacing == 0)
+}
+
 fn draw_axes(edit frame: Frame, area: Grid, fits: [Fit]) {
   for row in 0..area.rows { frame.put(axis_columns - 1, row, "│", look.muted) }
+  for tick in labeled_ticks(area.rows, room: 1) {
+    frame.put(0, area.rows - 1 - area.row_of(tick), "{tick}┤".pad_start(axis_columns), look.muted)
+  }
+
   var x_axis = List.filled(area.columns, '─')
-  for tick in ticks {
+  for tick in labeled_ticks(area.columns, room: 4) {
     label = "{tick}"
-    frame.put(0, area.rows - 1 - area.row_of(tick), "{label.pad_start(3)}┤", look.muted)
     for at, digit in label.char_list() {
       x_axis[area.column_of(tick) + 1 - label.size + at] = digit
     }
