@@ -299,6 +299,8 @@ test "the help fits on a standard screen, and the key that closes it does nothin
   expect screen_after("?c") == screen_after("")
 }
 
+test "Shift and an arrow closes the help" { expect screen_after("?\x1b[1;2A") == screen_after("") }
+
 test "q asks first only if points would be lost" {
   expect screen_after(each("cq", "pce q", "pcegkq")).contains("Quit without saving")
   expect not screen_after(each("q", "pceq", "cqn")).contains("Quit without saving")
