@@ -26,6 +26,12 @@ test "Ctrl-C isn't a success" {
   expect main() == 130
 }
 
+test "a dialog doesn't swallow Ctrl-C" {
+  run_as_written()
+  Stdin.after(1s, each("?\x03", " q\x03"))
+  expect main() == 130
+}
+
 test "the terminal is put back after SIGTERM" {
   run_as_written()  // If the signal were lost, the program would rightly keep running.
   Signals.after(1s, :term)

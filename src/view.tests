@@ -301,6 +301,19 @@ test "the help fits on a standard screen, and the key that closes it does nothin
 
 test "Shift and an arrow closes the help" { expect screen_after("?\x1b[1;2A") == screen_after("") }
 
+test "any key closes a dialog and does nothing else, with or without Shift" (key: tui.Key) {
+  opener = each("?", "q")
+  if key is :page_up | :page_down or (opener == "q" and key is :char('y')) { return }
+
+  var state = App.new(lesson.built_in(), seed: 1), session = ui.Session.new((80, 24))
+  session.send_keys("c{opener}")
+  session.send_event(:key(key, each(:plain, :shift)))
+  frame =
+    session.render((edit provider) => with ui.View = edit provider { show(edit state, "designs") })
+
+  expect frame.text() == screen_after("c") and not session.has_quit()
+}
+
 test "q asks first only if points would be lost" {
   expect screen_after(each("cq", "pce q", "pcegkq")).contains("Quit without saving")
   expect not screen_after(each("q", "pceq", "cqn")).contains("Quit without saving")
