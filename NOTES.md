@@ -30,4 +30,5 @@
 - The cursor is a white block. On a terminal with no colors, it has a `×` when it's over a shade.
 - The points stay when the challenge changes. In free play, any design can be saved.
 - `q` asks first if the plot has points that aren't the last design saved. Ctrl-C doesn't ask.
+- Any key closes the help or that question, except Page Up, Page Down and those with Ctrl.
 - A mistake in a file of challenges stops the program with its line number and exit code 2.

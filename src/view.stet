@@ -61,10 +61,10 @@ fn quit_dialog(edit state: App) {
   })
 }
 
-// The paging keys are left to scroll a dialog that's taller than the screen.
+// The paging keys are left to scroll a dialog that's taller than the screen, and Ctrl-C to quit.
 fn close_at_any_key(edit state: App) {
   ui.on_event(event => {
-    closes = event is :key(key, :plain) and key is not :page_up | :page_down
+    closes = event is :key(key, :plain | :shift) and key is not :page_up | :page_down
     if closes { state.dialog = none }
     closes
   })
