@@ -69,20 +69,27 @@ pub fn App.move(edit self, right: Int, up: Int) {
   if @is_spraying { @spray() }
 }
 
+spec fn only_adds(before: [Point], after: [Point], count: Int) -> Bool {
+  after.size == before.size + count and after.first_items(before.size) == before
+}
+
 pub fn App.place(edit self) {
   proved require @held is none
+  claim @data() == old @data() + [Point { x: @cursor.x, y: @cursor.y, group: @group }]
 
   @history.add([@cursor.point_in(@group)])
 }
 
 pub fn App.stamp(edit self) {
   proved require @held is none
+  claim only_adds(old @data(), @data(), 15)
 
   @history.add(@brush.cloud(@cursor, @group, edit @rng))
 }
 
 fn App.spray(edit self) {
   proved require @held is none
+  claim only_adds(old @data(), @data(), 3)
 
   @history.add(@brush.spray(@cursor, @group, edit @rng))
 }

@@ -5,6 +5,10 @@ import ./points { Point }
 // only add points, so this is far smaller than a copy of them all.
 type Version { kept: Size, tail: Frozen<List<Point>> }
 
+spec fn Version.made_from(self, current: [Point]) -> List<Point> {
+  current.first_items(@kept) + @tail
+}
+
 pub type History {
   pub readonly current: List<Point> = [],
   past: List<Version> = [],
@@ -15,14 +19,27 @@ pub fn History.new() -> History { History {} }
 
 // Changes `current` to this version, and returns the one that changes it back.
 fn switch(edit current: List<Point>, version: Version) -> Version {
+  claim current == version.made_from(old current) and result.made_from(current) == old current
+
   tail = current.split_off(version.kept)
   current.extend(version.tail)
   Version { kept: version.kept, tail: Frozen.of(tail) }
 }
 
+// `after` is `before` and one more version, which leads from `now` back to `earlier`.
+spec fn adds_way_back(before: [Version], after: [Version], now: [Point], earlier: [Point]) -> Bool {
+  after.last() is some(step) and after == before + [step] and step.made_from(now) == earlier
+}
+
+// `after` is `before` without its last version, which led from `earlier` to `now`.
+spec fn follows_last(before: [Version], after: [Version], now: [Point], earlier: [Point]) -> Bool {
+  adds_way_back(after, before, earlier, now)
+}
+
 // Makes one step to undo, unless nothing has changed.
 pub fn History.set(edit self, next: [Point]) {
   claim @current == next
+  claim if next != old @current { adds_way_back(old @past, @past, @current, old @current) }
 
   if @current == next { return }
   var kept = 0
@@ -31,10 +48,22 @@ pub fn History.set(edit self, next: [Point]) {
   @future.clear()
 }
 
-pub fn History.add(edit self, added: [Point]) { @set(@current + added) }
+pub fn History.add(edit self, added: [Point]) {
+  claim @current == old @current + added
+
+  @set(@current + added)
+}
 
 // Returns false if there's nothing to undo.
 pub fn History.undo(edit self) -> Bool {
+  claim result == (old @past.size > 0)
+  claim if result {
+    follows_last(old @past, @past, @current, old @current)
+      and adds_way_back(old @future, @future, @current, old @current)
+  } else {
+    identical(self, old self)
+  }
+
   version = @past.pop() else return false
   @future.push(switch(edit @current, version))
   true
@@ -42,6 +71,14 @@ pub fn History.undo(edit self) -> Bool {
 
 // Returns false if there's nothing to redo.
 pub fn History.redo(edit self) -> Bool {
+  claim result == (old @future.size > 0)
+  claim if result {
+    follows_last(old @future, @future, @current, old @current)
+      and adds_way_back(old @past, @past, @current, old @current)
+  } else {
+    identical(self, old self)
+  }
+
   version = @future.pop() else return false
   @past.push(switch(edit @current, version))
   true
