@@ -34,7 +34,7 @@ pub type App {
   pub readonly challenges: List<Challenge>,
   pub readonly challenge_index: Size = 0,
   pub dialog: Dialog? = none,
-  last_saved: List<Point> = [],
+  pub readonly last_saved: List<Point> = [],
   history: History = History.new(),
   rng: Rng,
 }
@@ -205,5 +205,10 @@ pub fn App.jump_to_star(edit self) {
   if @starred_spot() is some(spot) { @cursor = spot }
 }
 
-pub fn App.mark_saved(edit self) { @last_saved = @data() }
+pub fn App.mark_saved(edit self) {
+  claim @last_saved == old @data()
+
+  @last_saved = @data()
+}
+
 pub fn App.has_unsaved_points(self) -> Bool { not @data().is_empty() and @data() != @last_saved }

@@ -25,6 +25,9 @@ claim never uses files except [io.read_text, io.make_folders, io.save_new]
 claim never uses io.save_new except [designs.save]
 claim never uses designs.save except [view.export]
 
+// Nothing but a save makes points count as saved.
+claim never uses App.mark_saved except [view.export]
+
 // How long the program has to finish after a signal such as SIGTERM.
 const time_to_stop = 5s
 

@@ -24,9 +24,7 @@ pub fn show(edit state: App, folder: Path) {
   ui.on_event(event => event is :key(key, mods) and keys.press(edit state, key, mods))
   if ui.is_pressed(:char('e')) { export(edit state, folder) }
   if ui.is_pressed(:char('?')) { state.dialog = :help }
-  if ui.is_pressed(:char('q')) {
-    if state.has_unsaved_points() { state.dialog = :confirm_quit } else { ui.quit() }
-  }
+  if ui.is_pressed(:char('q')) { quit_or_ask(edit state) }
 
   ui.with_size((columns, rows) => {
     plot_columns = columns - chart.axis_columns - 1 - sidebar_columns
@@ -51,6 +49,13 @@ fn help_dialog(edit state: App) {
     help.show()
     close_at_any_key(edit state)
   })
+}
+
+fn quit_or_ask(edit state: App) {
+  // It quits without asking just when there's nothing to lose.
+  claim (ui.quit called) == (old state.data().size == 0 or old state.data() == old state.last_saved)
+
+  if state.has_unsaved_points() { state.dialog = :confirm_quit } else { ui.quit() }
 }
 
 fn quit_dialog(edit state: App) {
