@@ -1,3 +1,6 @@
+import ./helpers { at }
+import ./points { Point }
+
 test "a teacher's file is read, even one from Notepad" {
   text =
     "\u{feff}# Week 1\r\n\r\ntitle: A: B\r\nbrief: One.\r\nbrief: Two.\r\n goal:  all r <= -.5\r\n"
@@ -9,6 +12,27 @@ test "a teacher's file is read, even one from Notepad" {
 
 test "a goal is shown in words that mean the same" (goal: Goal) {
   expect parse("title: T\ngoal: {goal_text(goal)}")[0].goals == [goal]
+}
+
+test "every goal in a file reaches its own challenge" (drafts: List<(Goal, List<Goal>)>) {
+  if drafts.is_empty() { return }
+  var text = "", expected = List<Challenge>()
+  for index, (first, rest) in drafts {
+    goals = [first] + rest
+    text.add("title: Week {index}\n")
+    for goal in goals { text.add("goal: {goal_text(goal)}\n") }
+    expected.push(Challenge { title: "Week {index}", goals })
+  }
+
+  expect parse(text) == expected
+}
+
+// The round trips would pass even if two signs were swapped, since one table reads and writes them.
+test "each sign means what a teacher means by it" {
+  (sign, passing) = each(("<", "1"), ("<=", "12"), ("=", "2"), (">=", "23"), (">", "3"))
+  attempted = parse("title: T\ngoal: n {sign} 2")[0]
+  counts = [1, 2, 3].filter(count => attempted.is_met(times(count, at([(0, 0)]))))
+  expect counts.map(count => "{count}").join("") == passing
 }
 
 test "a mistake is reported with its line" {
@@ -35,4 +59,40 @@ test "a file has to start with a title" {
 
 test "no built-in challenge is met by an empty plot" {
   expect built_in().size == 8 and not built_in().any(one => one.is_met([]))
+}
+
+fn times(count: Size, data: [Point]) -> List<Point> {
+  data.flat_map(point => List.filled(count, point))
+}
+
+// Each design is one that a student might try, and that misses just one thing in the brief.
+test "a built-in challenge isn't met by a design that its brief rules out" {
+  rising = times(10, at([(10, 50), (12, 52)]))
+  falling = times(10, at([(10, 12), (12, 10)]))
+  lower = times(10, at([(30, 30), (32, 32)], :orange) + at([(50, 10), (52, 12)], :green))
+  higher = times(10, at([(30, 70), (32, 72)], :orange) + at([(50, 90), (52, 92)], :green))
+  (low_stray, high_stray) = (at([(100, 0)], :orange), at([(100, 100)], :orange))
+  (title, design) = each(
+    ("Uphill", rising),
+    ("One bad apple", rising + high_stray),
+    ("One bad apple", rising + times(2, low_stray)),
+    ("One bad apple", rising + at([(11, 51)], :orange) + at([(100, 0)], :green)),
+    ("One bad apple", falling + low_stray),
+    ("Out of thin air", rising + high_stray),
+    ("Out of thin air", falling + times(2, high_stray)),
+    ("Out of thin air", falling + at([(11, 11)], :orange) + at([(100, 100)], :green)),
+    ("Out of thin air", falling + low_stray),
+    ("Simpson's paradox", rising + higher),
+    ("Simpson's paradox", times(10, at([(10, 52), (12, 50)])) + lower),
+    ("Tight but gentle", rising),
+    ("Tight but gentle", times(5, at([(0, 0), (0, 50), (100, 1), (100, 51)]))),
+    ("Steep but loose", times(10, at([(10, 0), (20, 100)]))),
+    ("Steep but loose", times(5, at([(0, 0), (0, 50), (100, 1), (100, 51)]))),
+    ("Perfect balance", times(2, at([(0, 0), (0, 99), (100, 1), (100, 100)]))),
+    ("No answer", rising),
+    ("No answer", times(10, at([(50, 0), (50, 100)]))),
+  )
+
+  attempted = built_in().first_where(one => one.title == title) else panic("it's built in")
+  expect attempted.goals.count(goal => not goal.is_met(design)) == 1
 }

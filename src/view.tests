@@ -213,6 +213,17 @@ test "n and p go round the challenges, and keep the points" {
   expect screen_after("cpn") == screen_after("c")
 }
 
+test "in a long lesson, a design is judged by the challenge that it's numbered as" {
+  text = List.filled_by(30, at => "title: Week {at + 1}\ngoal: n = {at + 1}\n").join("")
+  var state = App.new(lesson.parse(text), seed: 1)
+  for number in 1..=30 {
+    screen = type_keys(edit state, " e").text()
+    expect screen.contains("{number}/31 Week {number} ")
+    expect screen.contains("Saved week-{number}-1.csv")
+    _ = type_keys(edit state, "n")
+  }
+}
+
 test "a goal about each group names one that misses it" {
   expect screen_after("nnnc2 ").contains("✗ each slope >= 0.5  ▲ undefined")
 }
