@@ -61,6 +61,22 @@ test "points that share a cell are counted" {
   expect glyph_at(crowded, 50, 50) == '#' and crowded.contains("12 points in this cell")
 }
 
+test "thousands of points are all drawn and counted" {
+  var state = App.new([], seed: 1)
+  for y in 0..=100 by 5 {
+    for column in 0..=40 {
+      state.move(column * 5 / 2 - state.cursor.x, y - state.cursor.y)
+      for _ in 0..3 { state.place() }
+    }
+  }
+
+  expect points_shown(type_keys(edit state, "").text()) == 3 * 21 * 41
+  for _ in 0..1000 { state.place() }
+  screen = type_keys(edit state, "").text()
+  expect screen.contains("1,003 points in this cell")
+    and screen.count("n 3583  mean 63.8, 64.0") == 2
+}
+
 test "the status line counts only the cursor's cell" {
   scene = "   kk 2llll  "
   expect screen_after(scene).contains("(70, 60)  brush 15, rising cloud  2 points in this cell")
