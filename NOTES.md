@@ -5,6 +5,9 @@
 - **Who writes the challenges?** Some are built in, and a teacher can give a file of their own in their place.
 - **What does it mean to "tilt the line most"?** Here it's the largest change in the slope, up or down, and not in the angle.
 - **When is a design saved?** When the student asks, and the challenge is met. Saving by itself would keep every design that a drag passes through.
+- **Should a stretch keep the mean where it is?** Here its pivot is the mean rounded to a whole spot, so that any cloud can be squeezed into one column, and have no slope. But a stretch magnifies that rounding: stretching ten times wider can move the mean by 5. The exact mean would stay put, but a cloud whose mean ends in .5 would then squeeze into two columns.
+- **Should unfinished work survive?** Here it's lost at Ctrl-C or when the terminal closes, and a saved table can't be loaded again. Ctrl-C could ask first, as `q` does.
+- **Should a table say which challenge it met?** Only its name does, which keeps just the title's letters and digits. So designs for "r > 0" and "r < 0" are saved as r-0-1.csv and r-0-2.csv. The name could have the challenge's number too.
 
 ## Rules that must always hold
 1. Every point counts, even when it's stacked on another or shares its screen cell.
@@ -28,7 +31,7 @@
 - One undo reverses one puff of spray, or everything from picking points up to putting them down.
 - A cell is shaded for its strongest spot, in fifths of the strongest anywhere, and the weakest fifth is left bare. A tie for the star goes to the leftmost spot, and then the lowest. An undefined slope has no shading.
 - The cursor is a white block. On a terminal with no colors, it has a `×` when it's over a shade.
-- The points stay when the challenge changes. In free play, any design can be saved.
+- The points stay when the challenge changes, and a sidebar that's scrolled stays scrolled. In free play, any design can be saved.
 - `q` asks first if the plot has points that aren't the last design saved. Ctrl-C doesn't ask.
-- Any key closes the help or that question, except Page Up, Page Down and those with Ctrl.
+- Any key closes the help or that question, except Page Up, Page Down and those with Ctrl or Alt. Alt and a letter is always read as two keys, Esc and that letter.
 - A mistake in a file of challenges stops the program with its line number and exit code 2.
