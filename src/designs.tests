@@ -58,6 +58,30 @@ test "students who save to one folder at the same time each get a file" {
   })
 }
 
+// Saves while classmates' saves of the first few names are stuck. Returns how long that took too.
+fn save_beside_stalled(stalled: Size) -> (Text?, Duration) {
+  io.make_folders("designs")
+  (_, outcome) = tasks.all(
+    () => tasks.map_index(stalled, index => {
+      io.save_with("designs/rising-{index + 1}.csv", _ => { _ = tasks.sleep(1m) })
+    }),
+    () => {
+      _ = tasks.sleep(1s)
+      start = Clock.monotonic()
+      (try_save(design), Clock.monotonic() - start)
+    },
+  )
+
+  outcome
+}
+
+test "a classmate's stalled save doesn't hold mine up" {
+  run_as_written()  // With a disk fault too, the save could rightly fail or be slow.
+  (name, time) = save_beside_stalled(1)
+  expect time < 5s and name == "rising-2.csv"
+  expect Fs.files["designs/rising-2.csv"] == design_table
+}
+
 test "after crashes and a power cut, each table is whole, and one that was reported is there" {
   reported = simulate(() => sim.with_crashes(() => try_save(design)))
   Disk.restart(Sim.below(9))
