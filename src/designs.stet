@@ -35,6 +35,9 @@ pub fn save(folder: Path, attempted: Challenge, data: [Point]) -> Text {
   claim before io.save_new(_, bytes, _) { attempted.is_met(data) and bytes == to_table(data).bytes }
   claim if succeeds { io.save_new returned _ }
 
+  // The screen is frozen during a save, so it mustn't wait long for someone else's.
+  claim before io.save_new(_, _, wait) { wait <= 2s }
+
   if not attempted.is_met(data) { fail NotMet {} }
   (stem, text) = (file_stem(attempted.title), to_table(data))
   io.make_folders(folder)

@@ -82,6 +82,14 @@ test "a classmate's stalled save doesn't hold mine up" {
   expect Fs.files["designs/rising-2.csv"] == design_table
 }
 
+test "however many saves are stalled, mine gets its answer within seconds" {
+  run_as_written()  // With a disk fault too, the save could rightly be slow.
+  (name, time) = save_beside_stalled(each(0..10))
+  expect time < 5s
+  expect Fs.files.count((_, contents) => contents == design_table)
+    == if name is none { 0 } else { 1 }
+}
+
 test "after crashes and a power cut, each table is whole, and one that was reported is there" {
   reported = simulate(() => sim.with_crashes(() => try_save(design)))
   Disk.restart(Sim.below(9))
