@@ -32,6 +32,7 @@
 - A cell is shaded for its strongest spot, in fifths of the strongest anywhere, and the weakest fifth is left bare. A tie for the star goes to the leftmost spot, and then the lowest. An undefined slope has no shading.
 - The cursor is a white block. On a terminal with no colors, it has a `×` when it's over a shade.
 - The points stay when the challenge changes, and a sidebar that's scrolled stays scrolled. In free play, any design can be saved.
+- A save passes over a number that someone else is still saving after a second, so the numbers can have gaps. At the fourth such number it says "Not saved", and the student can try again.
 - `q` asks first if the plot has points that aren't the last design saved. Ctrl-C doesn't ask.
 - Any key closes the help or that question, except Page Up, Page Down and those with Ctrl or Alt. Alt and a letter is always read as two keys, Esc and that letter.
 - A mistake in a file of challenges stops the program with its line number and exit code 2.

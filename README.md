@@ -60,6 +60,6 @@ The proofs cover the calls that return, so they don't rule out a panic. That coo
 - The sidebar's rounded numbers and previews, and the plot's lines, means, points, shades and star. They're read back from the screen, and compared with a slow model in src/textbook.tests, on generated plots of up to 12 points. The axes, the brush's outline and the layout are compared with src/screen.txt. The axes' labels are read at every size of plot, and the counts on a plot of thousands of points.
 - That a goal's number, or its "just under", "just over" or "exactly", agrees with its verdict.
 - The keys for drawing, erasing, picking up, dragging and undoing, against a plain model. Turns and stretches have a model of their own, and the clouds' shapes are measured.
-- Saving, which is simulated with crashes, disk faults and several students at once. A script judges the built program's tables again in Python.
+- Saving, which is simulated with crashes, disk faults, several students at once, and classmates whose saves have stalled. A script judges the built program's tables again in Python.
 - Reading challenges, and that each built-in one can be solved from the keyboard, and refuses some near misses.
 - The cursor, the help and the notices.

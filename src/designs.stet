@@ -7,6 +7,11 @@ import ./points { Point }
 // This leaves room for the number, within any file system's limit on a name.
 const max_stem_bytes = 100
 
+// A name that someone else is still saving after this long is passed over. If that keeps happening,
+// the disk itself may be stuck, so the save fails.
+const wait_for_name = 1s
+const max_busy_names = 3
+
 pub data NotMet {}
 
 // A stacked point gets a row of its own. No cell ever needs quotes.
@@ -41,11 +46,20 @@ pub fn save(folder: Path, attempted: Challenge, data: [Point]) -> Text {
   if not attempted.is_met(data) { fail NotMet {} }
   (stem, text) = (file_stem(attempted.title), to_table(data))
   io.make_folders(folder)
-  var number = 0
+  var number = 0, busy_names = 0
   loop {
     number += 1
     name = "{stem}-{number}.csv"
-    io.save_new("{folder}/{name}", text) catch io.Error { reason: :exists, .. } { continue }
+    io.save_new("{folder}/{name}", text, wait: wait_for_name) catch e {
+      match e.reason {
+        :exists => {}
+        :busy if busy_names < max_busy_names => busy_names += 1
+        else => fail e
+      }
+
+      continue
+    }
+
     return name
   }
 }
