@@ -1,13 +1,7 @@
 # Notes
 
 ## Open questions
-- **How large is the plot?** The spec gives no range. Both axes run from 0 to 100, and there are four groups. The number of points has no limit.
-- **Who writes the challenges?** Some are built in, and a teacher can give a file of their own in their place.
-- **What does it mean to "tilt the line most"?** Here it's the largest change in the slope, up or down, and not in the angle.
-- **When is a design saved?** When the student asks, and the challenge is met. Saving by itself would keep every design that a drag passes through.
-- **Should a stretch keep the mean where it is?** Here its pivot is the mean rounded to a whole spot, so that any cloud can be squeezed into one column, and have no slope. But a stretch magnifies that rounding: stretching ten times wider can move the mean by 5. The exact mean would stay put, but a cloud whose mean ends in .5 would then squeeze into two columns.
-- **Should unfinished work survive?** Here it's lost at Ctrl-C or when the terminal closes, and a saved table can't be loaded again. Ctrl-C could ask first, as `q` does.
-- **Should a table say which challenge it met?** Only its name does, which keeps just the title's letters and digits. So designs for "r > 0" and "r < 0" are saved as r-0-1.csv and r-0-2.csv. The name could have the challenge's number too.
+There are none.
 
 ## Rules that must always hold
 1. Every point counts, even when it's stacked on another or shares its screen cell.
@@ -19,6 +13,10 @@
 7. The shading tells the truth: no spot would tilt the line more than the one that's starred.
 
 ## Other rules
+- Both axes run from 0 to 100, and there are four groups. The number of points has no limit.
+- Some challenges are built in, and a teacher can give a file of their own in their place.
+- To "tilt the line most" is to make the largest change in the slope, up or down, and not in the angle.
+- A design is saved only when the student asks, and the challenge is met. A saved table can't be opened again.
 - Lines are least-squares fits of y on x, and `r` is Pearson's correlation. The averages are means.
 - A slope or `r` in the summary has a sign unless it's exactly 0, so `-0.000` is a line that barely falls.
 - Where a rounded number would seem to contradict a goal's verdict, the goal says "just under", "just over" or "exactly".
@@ -33,6 +31,6 @@
 - The cursor is a white block. On a terminal with no colors, it has a `×` when it's over a shade.
 - The points stay when the challenge changes, and a sidebar that's scrolled stays scrolled. In free play, any design can be saved.
 - A save passes over a number that someone else is still saving after a second, so the numbers can have gaps. At the fourth such number it says "Not saved", and the student can try again.
-- `q` asks first if the plot has points that aren't the last design saved. Ctrl-C doesn't ask.
+- `q` asks first if the plot has points that aren't the last design saved. Ctrl-C quits at once without asking, and unsaved points are lost, as they are when the terminal closes.
 - Any key closes the help or that question, except Page Up, Page Down and those with Ctrl or Alt. Alt and a letter is always read as two keys, Esc and that letter.
 - A mistake in a file of challenges stops the program with its line number and exit code 2.
