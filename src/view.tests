@@ -205,6 +205,12 @@ test "the keys turn and stretch the way that they say" {
   expect data_after("{pair}Wtt") == at([(41, 38), (59, 62)])
 }
 
+test "a row that's turned upright stays a column, however long w is pressed" {
+  typed = "hh ll ll a" + "r".repeat(18) + "w".repeat(400) + "\r"
+  expect data_after(typed) == at([(50, 40), (50, 50), (50, 60)])
+  expect screen_after(typed).count("slope undefined") == 2
+}
+
 test "Esc puts held points back, and one undo reverses a whole move" {
   expect data_after("cgllrrw\x1b") == data_after("c")
   expect data_after("cgllrrw\ru") == data_after("c")
