@@ -119,3 +119,66 @@ test "held points follow their unrounded shape, and only the edge refuses a chan
 
   expect held.count() == chosen.size
 }
+
+type Presses = Int where 0 <= it <= 500
+type Runs = List<(Reshape, Presses)> where it.size <= 6
+type Distance = Int where 0 <= it <= 20
+
+// Presses a key many times, and returns how many of those weren't refused.
+fn Hold.repeat(edit self, change: Reshape, presses: Int) -> Int {
+  var taken = 0
+  for _ in 0..presses {
+    if @reshape(change) { taken += 1 }
+  }
+
+  taken
+}
+
+test "a line that's turned upright or flat has no width to stretch" (
+  distances: List<Distance>,
+  runs: Runs,
+) {
+  (right, up, turns_to_upright) = each((0, 1, 0), (1, 1, 9), (1, 0, 18), (1, -1, 27))
+  var held =
+    pick_up(at(distances.map(far => (40 + right * far, 50 + up * far))), _ => true) else return
+
+  var is_upright = true
+  expect held.repeat(:turn_left, turns_to_upright) == turns_to_upright
+  for (change, presses) in runs {
+    if change is :turn_left | :turn_right {
+      // Near an edge, only a part of the quarter turn may be possible.
+      if held.repeat(change, 18) < 18 { return }
+      is_upright = not is_upright
+    } else {
+      _ = held.repeat(change, presses)
+    }
+
+    first = held.data[0]
+    expect held.data.all(point => if is_upright { point.x == first.x } else { point.y == first.y })
+  }
+}
+
+table opposite(change: Reshape) -> Reshape {
+  :turn_left  => :turn_right
+  :turn_right => :turn_left
+  :wider      => :narrower
+  :narrower   => :wider
+  :taller     => :shorter
+  :shorter    => :taller
+}
+
+test "as many presses of the opposite keys bring the same points back" (
+  data: List<Point>,
+  runs: Runs,
+) {
+  var held = pick_up(data, _ => true) else return
+  var way_back = List<(Reshape, Int, List<Point>)>()
+  for (change, presses) in runs {
+    before = copy held.data
+    way_back.push((opposite(change), held.repeat(change, presses), before))
+  }
+
+  for _, (change, presses, before) in reverse way_back {
+    expect held.repeat(change, presses) == presses and held.data == before
+  }
+}
