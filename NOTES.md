@@ -25,6 +25,7 @@ There are none.
 - A status or a notice that's too long for its row wraps over the list of keys, and then over the bottom of the plot. A notice lasts until the next key.
 - A cloud has 15 points, and each puff of spray has 3. Near an edge they all still land on the plot.
 - Held points turn by 5° or stretch by 10% around the mean that they had when they were picked up, rounded to a whole spot. That pivot is dragged with them, and the cursor follows it as far as the edge. They keep their unrounded shape until they're put down, but the statistics, the judging and a save use the whole numbers on the screen.
+- Within one hold, as many presses of the opposite key bring the same points back, if none was refused. A column has no width to stretch, and a row no height, even if it was turned into one.
 - A drag stops when a held point reaches the edge. A turn or a stretch that would pass the edge is refused.
 - One undo reverses one puff of spray, or everything from picking points up to putting them down.
 - A cell is shaded for its strongest spot, in fifths of the strongest anywhere, and the weakest fifth is left bare. A tie for the star goes to the leftmost spot, and then the lowest. An undefined slope has no shading.

@@ -24,6 +24,8 @@ Press `?` for all of the keys and marks.
 | `e` | Save a design that meets the challenge |
 | `q` | Quit |
 
+One hold can stretch points by up to 200 presses of `w` or `t`, and refuses more with a notice until they're put down. Between one turn and the next, `W` and `T` take presses back, and only the larger of the two counts is added. Turning and squeezing have no limit.
+
 For a first try, type `c2m*` and then Space. That stamps a cloud, and adds one orange point where it tilts the line most.
 
 A design is saved as `designs/uphill-1.csv`, or the next free number, with the columns `x,y,group`.

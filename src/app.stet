@@ -3,8 +3,9 @@ import random { Rng }
 import ./brush { Brush }
 import ./challenge { Challenge }
 import ./history { History }
-import ./hold { Hold, Reshape }
+import ./hold { Hold }
 import ./points { Group, Point, Spot }
+import ./shaping { Reshape }
 import ./stats { Sums }
 import ./tilt
 
@@ -164,7 +165,12 @@ pub fn App.pick_up(edit self, selection: Selection) {
 
 pub fn App.reshape(edit self, change: Reshape) {
   edit held = @held else return
-  if not held.reshape(change) { @notice = "That would push a point off the plot." }
+  if held.reshape(change) { return }
+  @notice = if held.shaping.after(change) is none {
+    "That's as much as one hold can stretch. Put the points down first."
+  } else {
+    "That would push a point off the plot."
+  }
 }
 
 pub fn App.put_down(edit self) {

@@ -3,12 +3,8 @@
 // Their shape is kept unrounded until they're put down. Rounding after each small turn would wear a
 // cloud out of shape, and small stretches would do nothing at all.
 import ./points { Anchor, Offset, Point, max_coordinate }
+import ./shaping { Reshape, Shaping }
 import ./stats
-
-const turn_degrees = 5.0
-const stretch_factor = 1.1
-
-pub type Reshape = turn_left | turn_right | wider | narrower | taller | shorter
 
 pub type Hold {
   // All of the plot's points, with the held ones where they'd be put down.
@@ -16,8 +12,10 @@ pub type Hold {
   // What the held points turn and stretch around. It starts at their mean, rounded, so a turn can
   // leave them all on one side of it, and a drag can then take it off the plot.
   pub readonly pivot: Anchor,
-  // For each point, its place relative to the pivot, or none if it isn't held.
+  // For each point, its place relative to the pivot when it was picked up, or none if it isn't
+  // held.
   pub readonly offsets: List<Offset?>,
+  pub readonly shaping: Shaping = Shaping.new(),
 }
   claim @offsets.size == @data.size
 
@@ -115,26 +113,22 @@ pub fn Hold.drag(edit self, right: Int, up: Int) {
   @pivot = Anchor { x: @pivot.x + across, y: @pivot.y + upward }
 }
 
-// Returns false, and changes nothing, if a point would leave the plot.
+// Returns false, and changes nothing, if a point would leave the plot or it's too much stretching.
 pub fn Hold.reshape(edit self, change: Reshape) -> Bool {
   claim only_moves_held(old self, self)
   claim result or identical(self, old self)
 
-  offsets = @offsets.map(offset => offset.map(step => reshaped(step, change)))
-  data = laid_out(@data, @pivot, offsets) else return false
-  self = Hold { data, pivot: @pivot, offsets }
-  true
-}
+  next = @shaping.after(change) else return false
+  right = next.applied_to(Offset { x: 1.0, y: 0.0 })
+  up = next.applied_to(Offset { x: 0.0, y: 1.0 })
+  offsets = @offsets.map(offset => offset.map(step => Offset {
+    x: step.x * right.x + step.y * up.x,
+    y: step.x * right.y + step.y * up.y,
+  }))
 
-fn reshaped(step: Offset, change: Reshape) -> Offset {
-  match change {
-    :turn_left => step.turned(turn_degrees.to_radians())
-    :turn_right => step.turned(-turn_degrees.to_radians())
-    :wider => Offset { ..step, x: step.x * stretch_factor }
-    :narrower => Offset { ..step, x: step.x / stretch_factor }
-    :taller => Offset { ..step, y: step.y * stretch_factor }
-    :shorter => Offset { ..step, y: step.y / stretch_factor }
-  }
+  @data = laid_out(@data, @pivot, offsets) else return false
+  @shaping = next
+  true
 }
 
 // Returns none if a point would be off the plot.

@@ -182,3 +182,20 @@ test "as many presses of the opposite keys bring the same points back" (
     expect held.repeat(change, presses) == presses and held.data == before
   }
 }
+
+test "one hold takes 200 stretches, and those that were taken back don't count" {
+  (stretch, other) = each((Reshape.wider, Reshape.taller), (Reshape.taller, Reshape.wider))
+  var held = hold_all(at([(50, 50)]))
+  expect held.repeat(stretch, 999) == 200 and held.repeat(other, 150) == 150
+  expect held.repeat(opposite(stretch), 999) == 999 and held.repeat(:turn_left, 999) == 999
+  expect held.repeat(stretch, 999) == 50
+}
+
+test "a cloud can be squeezed any number of times, and stretched out again" {
+  var held = hold_all(cloud)
+  for change in [Reshape.narrower, :shorter, :wider, :taller] {
+    expect held.repeat(change, 10_000) == 10_000
+  }
+
+  expect held.data == cloud
+}

@@ -171,6 +171,7 @@ test "a notice says why a key did nothing, and lasts until the next key" {
     (" C", "Press u to undo"),
     ("a", "no points yet"),
     ("h".repeat(10) + " l aw" + "w".repeat(5), "off the plot"),
+    (" a" + "w".repeat(201), "as much as one hold can stretch"),
   )
 
   expect screen_after(typed).contains(notice)
