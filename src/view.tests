@@ -206,6 +206,29 @@ test "the keys turn and stretch the way that they say" {
   expect data_after("{pair}Wtt") == at([(41, 38), (59, 62)])
 }
 
+test "stretching two neighbors leaves their mean between them" {
+  expect data_after(" L a" + "w".repeat(40) + "\r") == at([(28, 50), (73, 50)])
+  expect data_after(" K a" + "t".repeat(40) + "\r") == at([(50, 28), (50, 73)])
+}
+
+test "a stretched stack stays stacked, and its mean follows a drag" {
+  // The mean x starts at 50⅓, and is dragged by 5.
+  expect data_after("  L a" + "w".repeat(40) + "l\r") == at([(40, 50), (40, 50), (86, 50)])
+}
+
+test "points whose mean ends in .5 squeeze into one column, and stretch out again" {
+  squeezed = " lk lk lk a" + "W".repeat(60)
+  expect data_after(squeezed) == at([(58, 50), (58, 55), (58, 60), (58, 65)])
+  expect screen_after(squeezed).count("slope undefined  r undefined") == 2
+  expect data_after(squeezed + "w".repeat(60) + "\r")
+    == at([(50, 50), (55, 55), (60, 60), (65, 65)])
+}
+
+test "points whose mean ends in .5 stay put when they're picked up, and drag by whole steps" {
+  expect data_after(" L a\r") == at([(50, 50), (51, 50)])
+  expect data_after(" L a\ral\r") == at([(55, 50), (56, 50)])
+}
+
 test "a row that's turned upright stays a column, however long w is pressed" {
   typed = "hh ll ll a" + "r".repeat(18) + "w".repeat(400) + "\r"
   expect data_after(typed) == at([(50, 40), (50, 50), (50, 60)])
