@@ -199,3 +199,80 @@ test "a cloud can be squeezed any number of times, and stretched out again" {
 
   expect held.data == cloud
 }
+
+type Move = reshape(Reshape, Presses) | drag(i8, i8)
+type Moves = List<Move> where it.size <= 8
+
+// A small cloud has room for the most stretching.
+type Cluster = List<(Distance, Distance, points.Group)>
+
+fn hold_unless_blue(cluster: Cluster) -> Hold? {
+  data = cluster.map(((x, y, group)) => Point { x: 40 + x, y: 40 + y, group })
+  pick_up(data, at => data[at].group != :blue)
+}
+
+fn Hold.totals(self) -> (Int, Int) {
+  in_hand = @data.filter(point => point.group != :blue)
+  (in_hand.sum(point => point.x), in_hand.sum(point => point.y))
+}
+
+test "the held points' mean stays within 1 of where it was dragged" (
+  cluster: Cluster,
+  moves: Moves,
+) {
+  var held = hold_unless_blue(cluster) else return
+  var due = held.totals()
+  for move in moves {
+    match move {
+      :drag(right, up) => {
+        before = held.totals()
+        held.drag(right, up)
+        due = (due.0 + held.totals().0 - before.0, due.1 + held.totals().1 - before.1)
+      }
+      :reshape(change, presses) => for _ in 0..presses {
+        _ = held.reshape(change)
+        (x, y) = held.totals()
+        expect (x - due.0).abs() <= held.count() and (y - due.1).abs() <= held.count()
+      }
+    }
+  }
+}
+
+test "whatever was done to a cloud, 60 squeezes make it one column or row" (
+  data: List<Point>,
+  moves: Moves,
+) {
+  var held = pick_up(data, _ => true) else return
+  for move in moves {
+    match move {
+      :drag(right, up) => held.drag(right, up)
+      :reshape(change, presses) => _ = held.repeat(change, presses)
+    }
+  }
+
+  before = copy held.data
+  squeeze = each(Reshape.narrower, Reshape.shorter)
+  expect held.repeat(squeeze, 60) == 60
+  first = held.data[0]
+  expect held.data == before.map(point => if squeeze is :narrower {
+    Point { ..point, x: first.x }
+  } else {
+    Point { ..point, y: first.y }
+  })
+}
+
+test "a quarter turn keeps a cloud's exact shape, wherever its mean is" (cluster: Cluster) {
+  var held = hold_unless_blue(cluster) else return
+  before = held.data.filter(point => point.group != :blue)
+  expect held.repeat(:turn_left, 18) == 18
+  after = held.data.filter(point => point.group != :blue)
+  for index, point in after {
+    expect point.x - after[0].x == before[0].y - before[index].y
+    expect point.y - after[0].y == before[index].x - before[0].x
+  }
+}
+
+test "a stretch that ends on a half goes the same distance each way" {
+  var held = hold_all(at([(45, 50), (55, 50)]))
+  expect held.reshape(:wider) and held.data == at([(44, 50), (56, 50)])
+}
