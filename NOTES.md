@@ -11,6 +11,7 @@ There are none.
 5. Saving never replaces a design that was saved before.
 6. Dragging, stretching and turning never lose a point, change its color, or put it off the plot or between whole numbers.
 7. The shading tells the truth: no spot would tilt the line more than the one that's starred.
+8. However held points are turned and stretched, the mean of their whole-number positions stays within 1, on each axis, of their mean when picked up, plus however far they've been dragged.
 
 ## Other rules
 - Both axes run from 0 to 100, and there are four groups. The number of points has no limit.
@@ -24,7 +25,8 @@ There are none.
 - A cell with several points shows their count, or `#` from ten up, in white if their groups differ. The status line has the full count for the cursor's cell. Points cover lines, means and the star.
 - A status or a notice that's too long for its row wraps over the list of keys, and then over the bottom of the plot. A notice lasts until the next key.
 - A cloud has 15 points, and each puff of spray has 3. Near an edge they all still land on the plot.
-- Held points turn by 5° or stretch by 10% around the mean that they had when they were picked up, rounded to a whole spot. That pivot is dragged with them, and the cursor follows it as far as the edge. They keep their unrounded shape until they're put down, but the statistics, the judging and a save use the whole numbers on the screen.
+- Held points turn by 5° or stretch by 10% around the exact mean that they had when they were picked up, which moves none of them. That mean is dragged with them, and the cursor is on the nearest spot to it. They keep their unrounded shape until they're put down, but the statistics, the judging and a save use the whole numbers on the screen.
+- Each held point is at the nearest spot to its unrounded place. A half goes away from the mean if that's a whole spot, and otherwise up. A cloud whose x values are all within ⅓ of their mean is one column at the rounded mean, so 60 presses of `W` make any cloud a column. The same goes for `T` and a row.
 - Within one hold, as many presses of the opposite key bring the same points back, if none was refused. A column has no width to stretch, and a row no height, even if it was turned into one.
 - A drag stops when a held point reaches the edge. A turn or a stretch that would pass the edge is refused.
 - One undo reverses one puff of spray, or everything from picking points up to putting them down.

@@ -2,18 +2,22 @@
 //
 // Their shape is kept unrounded until they're put down. Rounding after each small turn would wear a
 // cloud out of shape, and small stretches would do nothing at all.
-import ./points { Anchor, Offset, Point, max_coordinate }
+import ./points { Anchor, Coordinate, Offset, Point, max_coordinate }
+import ./rounding { Halves }
 import ./shaping { Reshape, Shaping }
 import ./stats
+
+// The held points' steps from their pivot, added up.
+pub data Lean { x: Int, y: Int }
 
 pub type Hold {
   // All of the plot's points, with the held ones where they'd be put down.
   pub readonly data: List<Point>,
-  // What the held points turn and stretch around. It starts at their mean, rounded, so a turn can
-  // leave them all on one side of it, and a drag can then take it off the plot.
+  // The nearest spot to the held points' mean when they were picked up. It's dragged with them.
   pub readonly pivot: Anchor,
-  // For each point, its place relative to the pivot when it was picked up, or none if it isn't
-  // held.
+  // As it was when they were picked up. They turn and stretch around `pivot + lean / count`.
+  pub readonly lean: Lean,
+  // For each point, how far it was from that mean, or none if it isn't held.
   pub readonly offsets: List<Offset?>,
   pub readonly shaping: Shaping = Shaping.new(),
 }
@@ -29,13 +33,17 @@ pub fn pick_up(data: [Point], is_chosen: fn(Size) -> Bool) -> Hold? {
   }
 
   pivot = try stats.sums(chosen).center()
+  lean = Lean { x: chosen.sum(p => p.x - pivot.x), y: chosen.sum(p => p.y - pivot.y) }
   offsets = List.filled_by(data.size, at => if is_chosen(at) {
-    some(pivot.offset_to(data[at]))
+    some(Offset {
+      x: F64(data[at].x - pivot.x) - F64(lean.x) / F64(chosen.size),
+      y: F64(data[at].y - pivot.y) - F64(lean.y) / F64(chosen.size),
+    })
   } else {
     none
   })
 
-  Hold { data, pivot: pivot.anchor(), offsets }
+  Hold { data, pivot: pivot.anchor(), lean, offsets }
 }
 
 pub fn Hold.holds(self, at: Size) -> Bool { @offsets[at] is not none }
@@ -121,28 +129,38 @@ pub fn Hold.reshape(edit self, change: Reshape) -> Bool {
   next = @shaping.after(change) else return false
   right = next.applied_to(Offset { x: 1.0, y: 0.0 })
   up = next.applied_to(Offset { x: 0.0, y: 1.0 })
-  offsets = @offsets.map(offset => offset.map(step => Offset {
-    x: step.x * right.x + step.y * up.x,
-    y: step.x * right.y + step.y * up.y,
-  }))
-
-  @data = laid_out(@data, @pivot, offsets) else return false
+  xs = @steps_on_axis(right.x, up.x, @lean.x) else return false
+  ys = @steps_on_axis(right.y, up.y, @lean.y) else return false
+  @data = @laid_out(xs, ys) else return false
   @shaping = next
   true
 }
 
-// Returns none if a point would be off the plot.
-fn laid_out(data: [Point], pivot: Anchor, offsets: [Offset?]) -> List<Point>? {
-  require offsets.size == data.size
+// Returns the held points' steps from the pivot, on an axis that takes this much of each offset's x
+// and y.
+fn Hold.steps_on_axis(self, per_x: F64, per_y: F64, total: Int) -> List<Int>? {
+  // Around a whole spot, rounding outward keeps a symmetric cloud's mean exact. Around any other
+  // mean, a quarter turn can put every point on a half, and then they have to go the same way.
+  halves: Halves = if @lean == (Lean { x: 0, y: 0 }) { :outward } else { :up }
+  distances = @offsets.filter_map(offset => offset.map(step => step.x * per_x + step.y * per_y))
+  rounding.whole_steps(distances, total, halves)
+}
+
+// Puts the held points at these steps from the pivot. Returns none if one would be off the plot.
+fn Hold.laid_out(self, xs: [Int], ys: [Int]) -> List<Point>? {
   claim if result is some(moved) {
-    moved.size == data.size and every at in 0..data.size {
-      moved[at].group == data[at].group and (offsets[at] is not none or moved[at] == data[at])
+    moved.size == @data.size and every at in 0..@data.size {
+      moved[at].group == @data[at].group and (@holds(at) or moved[at] == @data[at])
     }
   }
 
-  var placed = copy data
-  for at, offset in offsets {
-    if offset is some(step) { placed[at] = (try pivot.plus(step)).point_in(data[at].group) }
+  var placed = copy @data, next = 0
+  for at, point in @data {
+    if not @holds(at) { continue }
+    x = try Coordinate.of(@pivot.x + xs[next])
+    y = try Coordinate.of(@pivot.y + ys[next])
+    placed[at] = Point { ..point, x, y }
+    next += 1
   }
 
   placed

@@ -52,16 +52,16 @@ test "dragging everything leaves the slope and r exactly as they were" (
   expect after.slope() == before.slope() and after.correlation() == before.correlation()
 }
 
-test "a drag reaches the edge even if the pivot gets there first" {
-  // Their mean rounds to (51, 51), and this turn leaves both of them below that.
+test "a drag reaches the edge after a turn around a mean that ends in .5" {
+  // This turn leaves both of them at y = 50.5.
   var held = hold_all(at([(50, 51), (51, 50)]))
   for _ in 0..9 { expect held.reshape(:turn_left) }
-  expect held.data == at([(50, 50), (52, 50)])
+  expect held.data == at([(50, 51), (51, 51)])
   for _ in 0..11 { held.drag(0, 5) }
-  expect held.data == at([(50, 100), (52, 100)])
+  expect held.data == at([(50, 100), (51, 100)])
 
   // They still turn around the same place, so turning back leaves them as they started.
-  for _ in 0..10 { held.drag(0, -5) }
+  held.drag(0, -49)
   for _ in 0..9 { expect held.reshape(:turn_right) }
   expect held.data == at([(50, 51), (51, 50)])
 }
@@ -79,7 +79,7 @@ test "it makes no difference whether points are dragged before or after they're 
   expect first.data == second.data
 }
 
-// Takes a step from the pivot through one change, by the numbers in NOTES.md.
+// Takes a step from the mean through one change, by the numbers in NOTES.md.
 fn modeled(x: F64, y: F64, change: Reshape) -> (F64, F64) {
   (length, angle, turn) = (x.hypot(y), y.atan2(x), 5.0.to_radians())
   match change {
@@ -92,6 +92,17 @@ fn modeled(x: F64, y: F64, change: Reshape) -> (F64, F64) {
   }
 }
 
+// Each place is the nearest to its step from the mean, or a narrow cloud is all at the mean.
+fn is_rounded(places: [points.Coordinate], mean: textbook.Fraction, steps: [F64]) -> Bool {
+  is_narrow = steps.all(step => step.abs() < 0.333334)
+  if is_narrow and places.all(place => place == textbook.nearest(mean, 1)) { return true }
+  for index, place in places {
+    if (F64(place) - mean.float() - steps[index]).abs() >= 0.500001 { return false }
+  }
+
+  true
+}
+
 test "held points follow their unrounded shape, and only the edge refuses a change" (
   data: List<Point>,
   changes: List<Reshape>,
@@ -99,7 +110,7 @@ test "held points follow their unrounded shape, and only the edge refuses a chan
   var held = pick_up(data, at => data[at].group != :blue) else return
   chosen = data.filter(point => point.group != :blue)
   (mean_x, mean_y) = textbook.mean(chosen) else panic("some are held")
-  (pivot_x, pivot_y) = (F64(textbook.nearest(mean_x, 1)), F64(textbook.nearest(mean_y, 1)))
+  (pivot_x, pivot_y) = (mean_x.float(), mean_y.float())
   var steps = chosen.map(point => (F64(point.x) - pivot_x, F64(point.y) - pivot_y))
   for change in changes {
     next = steps.map(((x, y)) => modeled(x, y, change))
@@ -111,10 +122,9 @@ test "held points follow their unrounded shape, and only the edge refuses a chan
       )
     }
 
-    for index, point in held.data.filter(one => one.group != :blue) {
-      expect (F64(point.x) - pivot_x - steps[index].0).abs() < 0.500001
-      expect (F64(point.y) - pivot_y - steps[index].1).abs() < 0.500001
-    }
+    shown = held.data.filter(one => one.group != :blue)
+    expect is_rounded(shown.map(point => point.x), mean_x, steps.map(step => step.0))
+    expect is_rounded(shown.map(point => point.y), mean_y, steps.map(step => step.1))
   }
 
   expect held.count() == chosen.size

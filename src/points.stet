@@ -32,10 +32,6 @@ pub fn Spot.squared_distance(self, point: Point) -> Int {
 // A step from a spot, which hasn't been rounded yet.
 pub data Offset { x: F64, y: F64 }
 
-pub fn Spot.offset_to(self, point: Point) -> Offset {
-  Offset { x: F64(point.x - @x), y: F64(point.y - @y) }
-}
-
 // Turns counterclockwise.
 pub fn Offset.turned(self, radians: F64) -> Offset {
   (sin, cos) = (radians.sin(), radians.cos())

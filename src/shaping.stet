@@ -47,7 +47,7 @@ fn Shaping.turn(edit self, step: Int) {
 
 fn Shaping.stages(self) -> List<Stage> { @earlier + [@latest] }
 
-// Returns what a step from the pivot becomes.
+// Returns what a step from the mean becomes.
 pub fn Shaping.applied_to(self, start: Offset) -> Offset {
   var step = start
   for stage in @stages() {
