@@ -62,7 +62,7 @@ pub fn App.data(self) -> [Point] {
 pub fn App.move(edit self, right: Int, up: Int) {
   if edit @held is some(held) {
     held.drag(right, up)
-    @cursor = held.pivot.nearest_spot()
+    @cursor = held.pivot
     return
   }
 
@@ -152,7 +152,7 @@ pub fn App.pick_up(edit self, selection: Selection) {
   })
 
   if @held is some(held) {
-    @cursor = held.pivot.nearest_spot()
+    @cursor = held.pivot
     @is_spraying = false
   } else {
     @notice = match selection {

@@ -2,7 +2,7 @@
 //
 // Their shape is kept unrounded until they're put down. Rounding after each small turn would wear a
 // cloud out of shape, and small stretches would do nothing at all.
-import ./points { Anchor, Coordinate, Offset, Point, max_coordinate }
+import ./points { Coordinate, Offset, Point, Spot, max_coordinate }
 import ./rounding { Halves }
 import ./shaping { Reshape, Shaping }
 import ./stats
@@ -13,8 +13,9 @@ pub data Lean { x: Int, y: Int }
 pub type Hold {
   // All of the plot's points, with the held ones where they'd be put down.
   pub readonly data: List<Point>,
-  // The nearest spot to the held points' mean when they were picked up. It's dragged with them.
-  pub readonly pivot: Anchor,
+  // The nearest spot to the held points' mean when they were picked up. It's dragged with them,
+  // and they're never all on one side of it, so it stays on the plot.
+  pub readonly pivot: Spot,
   // As it was when they were picked up. They turn and stretch around `pivot + lean / count`.
   pub readonly lean: Lean,
   // For each point, how far it was from that mean, or none if it isn't held.
@@ -43,7 +44,7 @@ pub fn pick_up(data: [Point], is_chosen: fn(Size) -> Bool) -> Hold? {
     none
   })
 
-  Hold { data, pivot: pivot.anchor(), lean, offsets }
+  Hold { data, pivot, lean, offsets }
 }
 
 pub fn Hold.holds(self, at: Size) -> Bool { @offsets[at] is not none }
@@ -118,7 +119,7 @@ pub fn Hold.drag(edit self, right: Int, up: Int) {
     @data[at] = Point { ..point, x: point.x + across, y: point.y + upward }
   }
 
-  @pivot = Anchor { x: @pivot.x + across, y: @pivot.y + upward }
+  @pivot = Spot { x: @pivot.x + across, y: @pivot.y + upward }
 }
 
 // Returns false, and changes nothing, if a point would leave the plot or it's too much stretching.

@@ -213,6 +213,13 @@ test "a cloud can be squeezed any number of times, and stretched out again" {
 type Move = reshape(Reshape, Presses) | drag(i8, i8)
 type Moves = List<Move> where it.size <= 8
 
+fn Hold.make(edit self, move: Move) {
+  match move {
+    :drag(right, up) => @drag(right, up)
+    :reshape(change, presses) => _ = @repeat(change, presses)
+  }
+}
+
 // A small cloud has room for the most stretching.
 type Cluster = List<(Distance, Distance, points.Group)>
 
@@ -248,17 +255,22 @@ test "the held points' mean stays within 1 of where it was dragged" (
   }
 }
 
+test "the held points are never all on one side of the pivot" (cluster: Cluster, moves: Moves) {
+  var held = hold_unless_blue(cluster) else return
+  for move in moves {
+    held.make(move)
+    in_hand = held.data.filter(point => point.group != :blue)
+    expect in_hand.any(p => p.x <= held.pivot.x) and in_hand.any(p => p.x >= held.pivot.x)
+    expect in_hand.any(p => p.y <= held.pivot.y) and in_hand.any(p => p.y >= held.pivot.y)
+  }
+}
+
 test "whatever was done to a cloud, 60 squeezes make it one column or row" (
   data: List<Point>,
   moves: Moves,
 ) {
   var held = pick_up(data, _ => true) else return
-  for move in moves {
-    match move {
-      :drag(right, up) => held.drag(right, up)
-      :reshape(change, presses) => _ = held.repeat(change, presses)
-    }
-  }
+  for move in moves { held.make(move) }
 
   before = copy held.data
   squeeze = each(Reshape.narrower, Reshape.shorter)

@@ -22,7 +22,7 @@ pub fn members(all: [Point], group: Group?) -> List<Point> {
 
 // Stops at the edge of the plot.
 pub fn Spot.moved(self, right: Int, up: Int) -> Spot {
-  Anchor { x: @x + right, y: @y + up }.nearest_spot()
+  Spot { x: (@x + right).clamp(0, max_coordinate), y: (@y + up).clamp(0, max_coordinate) }
 }
 
 pub fn Spot.squared_distance(self, point: Point) -> Int {
@@ -38,23 +38,12 @@ pub fn Offset.turned(self, radians: F64) -> Offset {
   Offset { x: @x * cos - @y * sin, y: @x * sin + @y * cos }
 }
 
-// Like a spot, but it may be off the plot.
-pub data Anchor { x: Int, y: Int }
-
-pub fn Spot.anchor(self) -> Anchor { Anchor { x: @x, y: @y } }
-
-pub fn Anchor.nearest_spot(self) -> Spot {
-  Spot { x: @x.clamp(0, max_coordinate), y: @y.clamp(0, max_coordinate) }
-}
-
 // Rounds to whole numbers, and returns none if that's off the plot.
-pub fn Anchor.plus(self, offset: Offset) -> Spot? {
+pub fn Spot.plus(self, offset: Offset) -> Spot? {
   right = try offset.x.round().to_int(-@x, max_coordinate - @x)
   up = try offset.y.round().to_int(-@y, max_coordinate - @y)
   Spot { x: @x + right, y: @y + up }
 }
-
-pub fn Spot.plus(self, offset: Offset) -> Spot? { @anchor().plus(offset) }
 
 // Returns the groups that have points.
 pub fn groups_in(all: [Point]) -> List<Group> {
