@@ -314,6 +314,19 @@ test "e judges and saves the points on the screen, even those in hand" {
   expect Fs.files["designs/no-answer-1.csv"].ends_with("55,50,blue\n60,50,blue\n")
 }
 
+test "tables for r > 0 and r < 0 have their challenges' numbers" {
+  Fs.files["designs/r-0-1.csv"] = copy "an old table".bytes
+  text = "title: r > 0\ngoal: r > 0\ntitle: r < 0\ngoal: r < 0"
+  var state = App.new(lesson.parse(text), seed: 1)
+  expect type_keys(edit state, " lk e").text().contains("Saved 1-r-0-1.csv in")
+  expect type_keys(edit state, "lk e").text().contains("Saved 1-r-0-2.csv in")
+  expect type_keys(edit state, "Cnhhjj lj e").text().contains("Saved 2-r-0-1.csv in")
+  expect type_keys(edit state, "ne").text().contains("Saved free-play-1.csv in")
+  expect Fs.files["designs/1-r-0-1.csv"] == "x,y,group\n50,50,blue\n55,55,blue\n"
+  expect Fs.files["designs/2-r-0-1.csv"] == "x,y,group\n50,50,blue\n55,45,blue\n"
+  expect Fs.files.size == 5 and Fs.files["designs/r-0-1.csv"] == "an old table"
+}
+
 test "a full disk is reported, and the design stays on the screen" {
   Fs.free_bytes = 0
   screen = screen_after("pce")
