@@ -1,6 +1,7 @@
 // A Session runs the view with no terminal.
 import system { FakeDisk }
 import extra/tui { Frame }
+import ./challenge
 import ./helpers { at }
 import ./lesson
 import ./points { Point }
@@ -325,6 +326,25 @@ test "tables for r > 0 and r < 0 have their challenges' numbers" {
   expect Fs.files["designs/1-r-0-1.csv"] == "x,y,group\n50,50,blue\n55,55,blue\n"
   expect Fs.files["designs/2-r-0-1.csv"] == "x,y,group\n50,50,blue\n55,45,blue\n"
   expect Fs.files.size == 5 and Fs.files["designs/r-0-1.csv"] == "an old table"
+}
+
+test "whatever the titles are, a table's name says which challenge it met" (drawn: List<Text>) {
+  long = "a".repeat(100)
+  titles = drawn + drawn + ["Free play", "1 Free play", "?", "!", "{long}b", "{long}c"]
+  goals = lesson.parse("title: T\ngoal: n > 0")[0].goals
+  var state = App.new(titles.map(title => challenge.Challenge { title, goals }), seed: 1)
+
+  // Each challenge's table has as many points as its number, and free play comes last.
+  _ = type_keys(edit state, " en".repeat(titles.size + 1))
+  expect Fs.files.size == titles.size + 1
+  for name, contents in Fs.files {
+    number = contents.count(byte => byte == '\n') - 1
+    if number > titles.size {
+      expect name == "designs/free-play-1.csv"
+    } else {
+      expect name.starts_with("designs/{number}-") and name.ends_with("-1.csv")
+    }
+  }
 }
 
 test "a full disk is reported, and the design stays on the screen" {
