@@ -8,10 +8,11 @@ There are none.
 2. A slope or a correlation is shown as undefined exactly when it is, and then it never passes for a number.
 3. A challenge is judged on exact values. Rounding never wins it or loses it for me.
 4. A saved table holds exactly the points that were judged, and they meet the challenge.
-5. Saving never replaces a design that was saved before.
+5. Saving never replaces a file.
 6. Dragging, stretching and turning never lose a point, change its color, or put it off the plot or between whole numbers.
 7. The shading tells the truth: no spot would tilt the line more than the one that's starred.
 8. However held points are turned and stretched, the mean of their whole-number positions stays within 1, on each axis, of their mean when picked up, plus however far they've been dragged.
+9. Tables for two different challenges of one lesson can be told apart by name.
 
 ## Other rules
 - Both axes run from 0 to 100, and there are four groups. The number of points has no limit.

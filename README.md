@@ -28,7 +28,7 @@ One hold can stretch points by up to 200 presses of `w` or `t`, and refuses more
 
 For a first try, type `c2m*` and then Space. That stamps a cloud, and adds one orange point where it tilts the line most.
 
-A design is saved as `designs/uphill-1.csv`, or the next free number, with the columns `x,y,group`.
+A design is saved as `designs/1-uphill-1.csv`, with the columns `x,y,group`. That's the challenge's number in the sidebar, its title, and the next free number. Free play has no number in front, as in `free-play-1.csv`.
 
 ## Writing challenges
 Put them in a file, such as week1.txt:

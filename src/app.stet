@@ -49,6 +49,8 @@ pub fn App.new(challenges: [Challenge], seed: Int) -> App {
 
 pub fn App.challenge(self) -> read Challenge { @challenges[@challenge_index] }
 
+pub fn App.challenge_number(self) -> Size { @challenge_index + 1 }
+
 // The points stay, so a design can be tried against another challenge.
 pub fn App.step_challenge(edit self, step: Int) {
   @challenge_index = (@challenge_index + step).floor_mod(@challenges.size)

@@ -4,7 +4,7 @@ import unicode
 import ./challenge { Challenge }
 import ./points { Point }
 
-// This leaves room for the number, within any file system's limit on a name.
+// This leaves room for the numbers, within any file system's limit on a name.
 const max_stem_bytes = 100
 
 // A name that someone else is still saving after this long is passed over. If that keeps happening,
@@ -34,8 +34,9 @@ fn file_stem(title: Str) -> Text {
   if stem.is_empty() { "design" } else { stem }
 }
 
-// Saves the points under the first free name, such as uphill-2.csv, and returns that name.
-pub fn save(folder: Path, attempted: Challenge, data: [Point]) -> Text {
+// Saves the points under the first free name, and returns that name. The second table for challenge
+// 1 is 1-uphill-2.csv, and free play has no number in front.
+pub fn save(folder: Path, challenge_number: Size, attempted: Challenge, data: [Point]) -> Text {
   // What's written is the table of the points that were judged, and they passed.
   claim before io.save_new(_, bytes, _) { attempted.is_met(data) and bytes == to_table(data).bytes }
   claim if succeeds { io.save_new returned _ }
@@ -44,12 +45,13 @@ pub fn save(folder: Path, attempted: Challenge, data: [Point]) -> Text {
   claim before io.save_new(_, _, wait) { wait <= 2s }
 
   if not attempted.is_met(data) { fail NotMet {} }
+  prefix = if attempted.goals.is_empty() { "" } else { "{challenge_number}-" }
   (stem, text) = (file_stem(attempted.title), to_table(data))
   io.make_folders(folder)
   var number = 0, busy_names = 0
   loop {
     number += 1
-    name = "{stem}-{number}.csv"
+    name = "{prefix}{stem}-{number}.csv"
     io.save_new("{folder}/{name}", text, wait: wait_for_name) catch e {
       match e.reason {
         :exists => {}

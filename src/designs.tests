@@ -31,19 +31,19 @@ test "any title makes a plain file name" {
 }
 
 test "a design that misses the challenge isn't saved" {
-  expect save("designs", rising, at([(1, 2)])) fails NotMet {}
+  expect save("designs", 3, rising, at([(1, 2)])) fails NotMet {}
   expect Fs.files.size == 0
 }
 
 test "an earlier design is never replaced" {
-  expect save("designs", rising, design) == "rising-1.csv"
-  expect save("designs", rising, at([(0, 0), (1, 1)])) == "rising-2.csv"
-  expect Fs.files["designs/rising-1.csv"] == design_table
+  expect save("designs", 3, rising, design) == "3-rising-1.csv"
+  expect save("designs", 3, rising, at([(0, 0), (1, 1)])) == "3-rising-2.csv"
+  expect Fs.files["designs/3-rising-1.csv"] == design_table
 }
 
 // A simulated disk may fail, and then nothing is reported as saved.
 fn try_save(data: [Point]) -> Text? {
-  some(save("designs", rising, data)) catch _ { none }
+  some(save("designs", 3, rising, data)) catch _ { none }
 }
 
 test "students who save to one folder at the same time each get a file" {
@@ -63,7 +63,7 @@ fn save_beside_stalled(stalled: Size) -> (Text?, Duration) {
   io.make_folders("designs")
   (_, outcome) = tasks.all(
     () => tasks.map_index(stalled, index => {
-      io.save_with("designs/rising-{index + 1}.csv", _ => { _ = tasks.sleep(1m) })
+      io.save_with("designs/3-rising-{index + 1}.csv", _ => { _ = tasks.sleep(1m) })
     }),
     () => {
       _ = tasks.sleep(1s)
@@ -78,8 +78,8 @@ fn save_beside_stalled(stalled: Size) -> (Text?, Duration) {
 test "a classmate's stalled save doesn't hold mine up" {
   run_as_written()  // With a disk fault too, the save could rightly fail or be slow.
   (name, time) = save_beside_stalled(1)
-  expect time < 5s and name == "rising-2.csv"
-  expect Fs.files["designs/rising-2.csv"] == design_table
+  expect time < 5s and name == "3-rising-2.csv"
+  expect Fs.files["designs/3-rising-2.csv"] == design_table
 }
 
 test "however many saves are stalled, mine gets its answer within seconds" {

@@ -28,7 +28,7 @@ fn challenge_card(state: App) {
     == (goals.size > 0 and every goal in goals { goal.is_met(state.data()) })
 
   current = state.challenge()
-  number = caption("{state.challenge_index + 1}/{state.challenges.size} ")
+  number = caption("{state.challenge_number()}/{state.challenges.size} ")
   ui.styled_text([number, Run { text: current.title, style: look.strong }, caption("  n next")])
   if not current.brief.is_empty() { ui.text(current.brief) }
   for goal in current.goals { goal_row(goal, state.data()) }

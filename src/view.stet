@@ -77,13 +77,13 @@ fn close_at_any_key(edit state: App) {
 
 fn export(edit state: App, folder: Path) {
   // What's judged and saved is what's on the screen, and it counts as saved only once it is.
-  claim before designs.save(_, attempted, data) {
+  claim before designs.save(_, _, attempted, data) {
     attempted == (old state).challenge() and data == (old state).data()
   }
 
   claim before App.mark_saved(_) { designs.save returned _ }
 
-  name = designs.save(folder, state.challenge(), state.data()) catch e {
+  name = designs.save(folder, state.challenge_number(), state.challenge(), state.data()) catch e {
     state.notice = match e {
       designs.NotMet(_) => "Not saved: the challenge isn't met yet."
       io.Error(reason) => "Not saved: {reason}"

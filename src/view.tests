@@ -266,7 +266,7 @@ test "in a long lesson, a design is judged by the challenge that it's numbered a
   for number in 1..=30 {
     screen = type_keys(edit state, " e").text()
     expect screen.contains("{number}/31 Week {number} ")
-    expect screen.contains("Saved week-{number}-1.csv")
+    expect screen.contains("Saved {number}-week-{number}-1.csv")
     _ = type_keys(edit state, "n")
   }
 }
@@ -311,8 +311,8 @@ test "a sidebar that doesn't fit can be scrolled" {
 test "e judges and saves the points on the screen, even those in hand" {
   row = "pp     l     "
   expect screen_after("{row}dke").contains("Not saved: the challenge isn't met")
-  expect screen_after("{row}dle").contains("Saved no-answer-1.csv in designs")
-  expect Fs.files["designs/no-answer-1.csv"].ends_with("55,50,blue\n60,50,blue\n")
+  expect screen_after("{row}dle").contains("Saved 8-no-answer-1.csv in designs")
+  expect Fs.files["designs/8-no-answer-1.csv"].ends_with("55,50,blue\n60,50,blue\n")
 }
 
 test "tables for r > 0 and r < 0 have their challenges' numbers" {

@@ -55,8 +55,8 @@ def check_paradox():
     keys = "nnn" + "hk" * 6 + rising + "e2" + "lj" * 5 + rising + "3" + "lj" * 5 + rising + "gr\req"
     play(keys)
     play(keys)
-    assert sorted(os.listdir("designs")) == ["simpsons-paradox-1.csv", "simpsons-paradox-2.csv"]
-    rows = table("designs/simpsons-paradox-1.csv")
+    assert sorted(os.listdir("designs")) == ["4-simpsons-paradox-1.csv", "4-simpsons-paradox-2.csv"]
+    rows = table("designs/4-simpsons-paradox-1.csv")
     assert len(rows) == 30 and slope(rows) <= Fraction(-1, 2)
     for group in ["blue", "orange", "green"]:
         assert slope([row for row in rows if row[2] == group]) >= Fraction(1, 2)
@@ -66,7 +66,7 @@ def check_crowded_plot():
     with open("crowd.txt", "w") as file:
         file.write("title: Crowd\ngoal: n = 15000\ngoal: slope < 0\n")
     play("c" * 1000 + "ma" + "r" * 18 + "\req", "--challenges", "crowd.txt", "--out", "class/ann")
-    rows = table("class/ann/crowd-1.csv")
+    rows = table("class/ann/1-crowd-1.csv")
     assert len(rows) == 15000 and slope(rows) < 0
 
 
