@@ -308,6 +308,29 @@ test "a sidebar that doesn't fit can be scrolled" {
   expect screen_after("nc2c3c4c1\x1b[6~", (80, 16)).contains("◆ pink")
 }
 
+const page_down = "\x1b[6~"
+
+// Types into a session that stays open, and so keeps its scrolling. Returns the sidebar's first
+// row.
+fn sidebar_top(edit session: ui.Session, edit state: App, typed: Str) -> Text {
+  session.send_keys(typed, uses_alt: false)
+  frame =
+    session.render((edit provider) => with ui.View = edit provider { show(edit state, "designs") })
+
+  // In 16 rows, the plot and the gap after it take 30 columns.
+  frame.text().lines()[0].char_list()[30..].map(char => "{char}").join("")
+}
+
+test "n and p show the new title in a sidebar that was scrolled" {
+  var state = App.new(lesson.built_in(), seed: 1), session = ui.Session.new((80, 16))
+  expect sidebar_top(edit session, edit state, "c2c3c4c").starts_with("1/9 Uphill")
+  expect not sidebar_top(edit session, edit state, page_down).contains("Uphill")
+  expect not sidebar_top(edit session, edit state, " ").contains("Uphill")
+  expect sidebar_top(edit session, edit state, "n").starts_with("2/9 One bad apple")
+  expect not sidebar_top(edit session, edit state, page_down).contains("One bad apple")
+  expect sidebar_top(edit session, edit state, "p").starts_with("1/9 Uphill")
+}
+
 test "e judges and saves the points on the screen, even those in hand" {
   row = "pp     l     "
   expect screen_after("{row}dke").contains("Not saved: the challenge isn't met")
