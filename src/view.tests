@@ -331,6 +331,29 @@ test "n and p show the new title in a sidebar that was scrolled" {
   expect sidebar_top(edit session, edit state, "p").starts_with("1/9 Uphill")
 }
 
+// Keys that come in a burst are handled with no frame between them.
+test "the title is out of sight only if the sidebar was scrolled since n or p" (
+  bursts: List<Choices>,
+) {
+  var state = App.new(lesson.built_in(), seed: 1), session = ui.Session.new((80, 16))
+  var number = 1, is_scrolled = false
+
+  // With these, even free play's sidebar is too tall for the window.
+  _ = sidebar_top(edit session, edit state, "c2c3c4cm")
+  for burst in bursts.first_items(6) {
+    var typed = ""
+    for choice in burst.first_items(4) {
+      key = [page_down, "n", "p", " ", "glr\r", "?n"][choice % 6]
+      typed.add(key)
+      if key == page_down { is_scrolled = true }
+      if key == "n" { (number, is_scrolled) = (number % 9 + 1, false) }
+      if key == "p" { (number, is_scrolled) = ((number + 7) % 9 + 1, false) }
+    }
+
+    expect sidebar_top(edit session, edit state, typed).starts_with("{number}/9 ") != is_scrolled
+  }
+}
+
 test "e judges and saves the points on the screen, even those in hand" {
   row = "pp     l     "
   expect screen_after("{row}dke").contains("Not saved: the challenge isn't met")
