@@ -33,7 +33,7 @@ There are none.
 - One undo reverses one puff of spray, or everything from picking points up to putting them down.
 - A cell is shaded for its strongest spot, in fifths of the strongest anywhere, and the weakest fifth is left bare. A tie for the star goes to the leftmost spot, and then the lowest. An undefined slope has no shading.
 - The cursor is a white block. On a terminal with no colors, it has a `×` when it's over a shade.
-- The points stay when the challenge changes, and a sidebar that's scrolled stays scrolled. In free play, any design can be saved.
+- The points stay when the challenge changes, and the sidebar goes back to its top. Drawing and dragging leave it where it's scrolled. In free play, any design can be saved.
 - A save passes over a number that someone else is still saving after a second, so the numbers can have gaps. At the fourth such number it says "Not saved", and the student can try again.
 - `q` asks first if the plot has points that aren't the last design saved. Ctrl-C quits at once without asking, and unsaved points are lost, as they are when the terminal closes.
 - Any key closes the help or that question, except Page Up, Page Down and those with Ctrl or Alt. Alt and a letter is always read as two keys, Esc and that letter.

@@ -10,6 +10,10 @@ import ./points { Group, Point }
 import ./stats { Sums }
 
 pub fn show(state: App) {
+  if ui.has_changed("challenge", "{state.challenge_number()}") {
+    ui.scroll_by("sidebar", Int.min_value())
+  }
+
   ui.scroll("sidebar", takes_focus: false, () => {
     challenge_card(state)
     summary(Run { text: "─ all", style: look.strong }, stats.sums(state.data()))
