@@ -24,7 +24,7 @@ Press `?` for all of the keys and marks.
 | `e` | Save a design that meets the challenge |
 | `q` | Quit |
 
-One hold can stretch points by up to 200 presses of `w` or `t`, and refuses more with a notice until they're put down. Between one turn and the next, `W` and `T` take presses back, and only the larger of the two counts is added. Turning and squeezing have no limit.
+One hold can stretch points by up to 200 presses of `w` or `t`, and refuses more with a notice until they're put down. Between one turn and the next, `W` and `T` take presses back, and only the larger of the two counts is added. Turns that cancel out, or make a full circle, don't count as turns. Turning and squeezing have no limit.
 
 For a first try, type `c2m*` and then Space. That stamps a cloud, and adds one orange point where it tilts the line most.
 

@@ -103,7 +103,30 @@ fn is_rounded(places: [points.Coordinate], mean: textbook.Fraction, steps: [F64]
   true
 }
 
-test "held points follow their unrounded shape, and only the edge refuses a change" (
+fn is_turn(change: Reshape) -> Bool { change is :turn_left | :turn_right }
+
+// Adds a press to those that haven't been taken back. A full circle is no turn at all.
+fn standing_after(standing: [Reshape], change: Reshape) -> List<Reshape> {
+  if standing.find_last_where(press => press == opposite(change)) is some(last)
+      and standing[last..].all(press => is_turn(press) == is_turn(change)) {
+    return standing[..last] + standing[last + 1..]
+  }
+
+  closes_circle = is_turn(change) and standing.last_items(71).count(press => press == change) == 71
+  if closes_circle { standing[..standing.size - 71] } else { standing + [change] }
+}
+
+// Counts the stretches as README.md does.
+fn is_over_limit(standing: [Reshape]) -> Bool {
+  var stretches = 0
+  for run in standing.split_where(is_turn) {
+    stretches += max(run.count(press => press is :wider), run.count(press => press is :taller))
+  }
+
+  stretches > 200
+}
+
+test "held points follow their unrounded shape, and only the edge or the limit refuses a change" (
   data: List<Point>,
   changes: List<Reshape>,
 ) {
@@ -112,10 +135,14 @@ test "held points follow their unrounded shape, and only the edge refuses a chan
   (mean_x, mean_y) = textbook.mean(chosen) else panic("some are held")
   (pivot_x, pivot_y) = (mean_x.float(), mean_y.float())
   var steps = chosen.map(point => (F64(point.x) - pivot_x, F64(point.y) - pivot_y))
+  var standing = List<Reshape>()
   for change in changes {
     next = steps.map(((x, y)) => modeled(x, y, change))
-    if held.reshape(change) {
+    if is_over_limit(standing_after(standing, change)) {
+      expect not held.reshape(change)
+    } else if held.reshape(change) {
       steps = next
+      standing = standing_after(standing, change)
     } else {
       expect next.any(
         ((x, y)) => max((pivot_x + x - 50.0).abs(), (pivot_y + y - 50.0).abs()) > 50.499999
@@ -155,7 +182,7 @@ test "a line that's turned upright or flat has no width to stretch" (
   var is_upright = true
   expect held.repeat(:turn_left, turns_to_upright) == turns_to_upright
   for (change, presses) in runs {
-    if change is :turn_left | :turn_right {
+    if is_turn(change) {
       // Near an edge, only a part of the quarter turn may be possible.
       if held.repeat(change, 18) < 18 { return }
       is_upright = not is_upright
@@ -199,6 +226,15 @@ test "one hold takes 200 stretches, and those that were taken back don't count" 
   expect held.repeat(stretch, 999) == 200 and held.repeat(other, 150) == 150
   expect held.repeat(opposite(stretch), 999) == 999 and held.repeat(:turn_left, 999) == 999
   expect held.repeat(stretch, 999) == 50
+}
+
+test "a squeeze takes a stretch back only if the turns between them come to nothing" {
+  (left, right, room) = each((1, 0, 0), (1, 1, 30), (72, 0, 30))
+  var held = hold_all(at([(0, 0)]))
+  expect held.repeat(:taller, 201) == 200
+  expect held.repeat(:turn_left, left) == left and held.repeat(:turn_right, right) == right
+  expect held.repeat(:shorter, 30) == 30 and held.reshape(:turn_left)
+  expect held.repeat(:taller, 999) == room
 }
 
 test "a cloud can be squeezed any number of times, and stretched out again" {
