@@ -53,6 +53,7 @@ A goal measures `n`, `groups`, `mean-x`, `mean-y`, `slope` or `r`. It's about al
 - **A table is written only for points that meet the challenge,** which are the current points and the current challenge. It has one row for each point, in order, and is written only by the library's call that refuses to replace a file. That a good design does get saved is only tested.
 - **Drawing keeps the points that were there.** Placing, stamping and spraying only add points. Each change records a step that leads back to the points before it, and undo and redo follow the latest such step exactly. Which points are erased, and which key does what, are only tested.
 - **No point is lost while some are in hand.** From picking them up to putting them down or back, no editing key loses a point, recolors one, or moves one that isn't held. A drag moves the held points together, and stops short only when one of them is at the edge. Which points are picked up, and where a turn or a stretch puts them, are only tested.
+- **Turning and stretching leave the mean alone.** On each axis, the mean of the held points' whole-number positions stays within 1 of their mean when they were picked up, plus however far they've been dragged. Picking them up moves none of them. That a turn or a stretch is refused only at the edge or the limit is only tested.
 - **`q` quits at once** exactly when the plot is empty or is the last design saved, and points count as saved only after a save has succeeded. The question that it asks otherwise is only tested.
 - **No spot would change the slope more than the starred one,** for the overall line or the chosen group's, whichever is shaded. Breaking a tie, drawing the star there, and the shades of the cells are only tested.
 

@@ -2,6 +2,8 @@
 //
 // Their shape is kept unrounded until they're put down. Rounding after each small turn would wear a
 // cloud out of shape, and small stretches would do nothing at all.
+part hold_proofs
+
 import ./points { Coordinate, Offset, Point, Spot, max_coordinate }
 import ./rounding { Halves }
 import ./shaping { Reshape, Shaping }
@@ -23,19 +25,31 @@ pub type Hold {
   pub readonly shaping: Shaping = Shaping.new(),
 }
   claim @offsets.size == @data.size
+  // On each axis, the held points' mean is within 1 of `pivot + lean / count`.
+  claim (total_steps(@data, @offsets, true, @pivot.x) - @lean.x).abs() <= held_count(@offsets)
+  claim (total_steps(@data, @offsets, false, @pivot.y) - @lean.y).abs() <= held_count(@offsets)
 
 // Picks up the points whose positions are chosen. Returns none if there aren't any.
 pub fn pick_up(data: [Point], is_chosen: fn(Size) -> Bool) -> Hold? {
   claim if result is some(held) { held.data == data }
 
+  // `pivot + lean / count` is their exact mean.
+  claim if result is some(held) {
+    held.lean.x == total_steps(data, held.offsets, true, held.pivot.x)
+      and held.lean.y == total_steps(data, held.offsets, false, held.pivot.y)
+  }
+
+  is_held = List.filled_by(data.size, at => is_chosen(at))
   var chosen = List<Point>()
   for at, point in data {
-    if is_chosen(at) { chosen.push(point) }
+    invariant chosen == chosen_points(data[..at], is_held)
+
+    if is_held[at] { chosen.push(point) }
   }
 
   pivot = try stats.sums(chosen).center()
   lean = Lean { x: chosen.sum(p => p.x - pivot.x), y: chosen.sum(p => p.y - pivot.y) }
-  offsets = List.filled_by(data.size, at => if is_chosen(at) {
+  offsets = List.filled_by(data.size, at => if is_held[at] {
     some(Offset {
       x: F64(data[at].x - pivot.x) - F64(lean.x) / F64(chosen.size),
       y: F64(data[at].y - pivot.y) - F64(lean.y) / F64(chosen.size),
@@ -44,6 +58,7 @@ pub fn pick_up(data: [Point], is_chosen: fn(Size) -> Bool) -> Hold? {
     none
   })
 
+  proof chosen_are_held(data, is_held, offsets, pivot)
   Hold { data, pivot, lean, offsets }
 }
 
@@ -108,7 +123,7 @@ fn Hold.possible_step(self, right: Int, up: Int) -> (Int, Int) {
 
 // Drags as far as it can, so the points stop together when one of them reaches the edge.
 pub fn Hold.drag(edit self, right: Int, up: Int) {
-  claim only_moves_held(old self, self) and moves_together(old self, self)
+  claim only_moves_held(old self, self) and moves_together(old self, self) and @lean == old @lean
   claim is_full_step(old self, true, @pivot.x - old @pivot.x, right)
   claim is_full_step(old self, false, @pivot.y - old @pivot.y, up)
 
@@ -124,7 +139,7 @@ pub fn Hold.drag(edit self, right: Int, up: Int) {
 
 // Returns false, and changes nothing, if a point would leave the plot or it's too much stretching.
 pub fn Hold.reshape(edit self, change: Reshape) -> Bool {
-  claim only_moves_held(old self, self)
+  claim only_moves_held(old self, self) and @pivot == old @pivot and @lean == old @lean
   claim result or identical(self, old self)
 
   next = @shaping.after(change) else return false
@@ -140,6 +155,10 @@ pub fn Hold.reshape(edit self, change: Reshape) -> Bool {
 // Returns the held points' steps from the pivot, on an axis that takes this much of each offset's x
 // and y.
 fn Hold.steps_on_axis(self, per_x: F64, per_y: F64, total: Int) -> List<Int>? {
+  claim if result is some(steps) {
+    steps.size == held_count(@offsets) and (steps.sum() - total).abs() <= steps.size
+  }
+
   // Around a whole spot, rounding outward keeps a symmetric cloud's mean exact. Around any other
   // mean, a quarter turn can put every point on a half, and then they have to go the same way.
   halves: Halves = if @lean == (Lean { x: 0, y: 0 }) { :outward } else { :up }
@@ -149,14 +168,24 @@ fn Hold.steps_on_axis(self, per_x: F64, per_y: F64, total: Int) -> List<Int>? {
 
 // Puts the held points at these steps from the pivot. Returns none if one would be off the plot.
 fn Hold.laid_out(self, xs: [Int], ys: [Int]) -> List<Point>? {
+  proved require xs.size == held_count(@offsets) and ys.size == held_count(@offsets)
   claim if result is some(moved) {
     moved.size == @data.size and every at in 0..@data.size {
       moved[at].group == @data[at].group and (@holds(at) or moved[at] == @data[at])
     }
   }
 
+  claim if result is some(moved) {
+    total_steps(moved, @offsets, true, @pivot.x) == xs.sum()
+      and total_steps(moved, @offsets, false, @pivot.y) == ys.sum()
+  }
+
   var placed = copy @data, next = 0
   for at, point in @data {
+    invariant next == held_count(@offsets[..at])
+    invariant total_steps(placed[..at], @offsets, true, @pivot.x) == xs[..next].sum()
+    invariant total_steps(placed[..at], @offsets, false, @pivot.y) == ys[..next].sum()
+
     if not @holds(at) { continue }
     x = try Coordinate.of(@pivot.x + xs[next])
     y = try Coordinate.of(@pivot.y + ys[next])

@@ -17,6 +17,10 @@ pub type Halves = up | outward
 // Takes each point's distance from the mean, and returns its whole steps from the pivot. Before
 // they're rounded, the steps add up to `total`. Returns none if a point is far off the plot.
 pub fn whole_steps(distances: [F64], total: Int, halves: Halves) -> List<Int>? {
+  claim if result is some(steps) {
+    steps.size == distances.size and (steps.sum() - total).abs() <= steps.size
+  }
+
   var places = List<Int>()
   for distance in distances {
     places.push(try (distance * F64(unit)).round().to_int(-max_distance, max_distance))

@@ -79,7 +79,7 @@ pub proof fn undefined_only_without_spread(data: [Point]) {
   spread_is_positive(data, false)
 }
 
-spec fn along(point: Point, is_x: Bool) -> Int {
+pub spec fn along(point: Point, is_x: Bool) -> Int {
   if is_x { point.x } else { point.y }
 }
 
