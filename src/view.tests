@@ -331,6 +331,19 @@ test "n and p show the new title in a sidebar that was scrolled" {
   expect sidebar_top(edit session, edit state, "p").starts_with("1/9 Uphill")
 }
 
+test "a challenge that's changed while the window is too small starts at its top too" {
+  var state = App.new(lesson.built_in(), seed: 1), session = ui.Session.new((80, 16))
+  expect not sidebar_top(edit session, edit state, "c2c3c4c{page_down}").contains("Uphill")
+  session.resize((40, 3))
+  session.send_keys("n")
+  frame =
+    session.render((edit provider) => with ui.View = edit provider { show(edit state, "designs") })
+
+  expect frame.text().contains("Make the window larger")
+  session.resize((80, 16))
+  expect sidebar_top(edit session, edit state, "").starts_with("2/9 One bad apple")
+}
+
 // Keys that come in a burst are handled with no frame between them.
 test "the title is out of sight only if the sidebar was scrolled since n or p" (
   bursts: List<Choices>,
