@@ -13,12 +13,15 @@ There are none.
 7. The shading tells the truth: no spot would tilt the line more than the one that's starred.
 8. However held points are turned and stretched, the mean of their whole-number positions stays within 1, on each axis, of their mean when picked up, plus however far they've been dragged.
 9. Tables for two different challenges of one lesson can be told apart by name.
+10. No keys ever move, erase or recolor a locked point, and every table saved for its challenge holds it.
+11. `added` and `removed` depend only on the starting points and the current ones, so I can work them out again from a saved table.
+12. Changing challenges never loses a point, and nothing done on one plot changes another.
 
 ## Other rules
 - Both axes run from 0 to 100, and there are four groups. The number of points has no limit.
 - Some challenges are built in, and a teacher can give a file of their own in their place.
 - To "tilt the line most" is to make the largest change in the slope, up or down, and not in the angle.
-- A design is saved only when the student asks, and the challenge is met. A saved table can't be opened again.
+- A design is saved only when the student asks, and the challenge is met.
 - Lines are least-squares fits of y on x, and `r` is Pearson's correlation. The averages are means.
 - A slope or `r` in the summary has a sign unless it's exactly 0, so `-0.000` is a line that barely falls.
 - Where a rounded number would seem to contradict a goal's verdict, the goal says "just under", "just over" or "exactly".
@@ -33,8 +36,15 @@ There are none.
 - One undo reverses one puff of spray, or everything from picking points up to putting them down.
 - A cell is shaded for its strongest spot, in fifths of the strongest anywhere, and the weakest fifth is left bare. A tie for the star goes to the leftmost spot, and then the lowest. An undefined slope has no shading.
 - The cursor is a white block. On a terminal with no colors, it has a `×` when it's over a shade.
-- The points stay when the challenge changes, and the sidebar goes back to its top. Drawing and dragging leave it where it's scrolled. In free play, any design can be saved.
+- A challenge with a table has its own plot, undo history and last saved design. All other challenges and free play share one. The cursor, the group, the brush, the spray and the shading carry over from plot to plot.
+- On a challenge's own plot, `C` brings back exactly the starting points, as one step to undo, or as none if they're already there.
+- Locked points count like any other. Erasing and picking up pass over them, and a key that finds only locked points says so. A lone one has its group's shape, hollow. The status line says how many of the cell's points are locked, if any are.
+- The starting points' line crosses the whole plot, in gray, and the current lines cover it.
+- When the challenge changes, the sidebar goes back to its top. Drawing and dragging leave it where it's scrolled. In free play, any design can be saved.
 - A save passes over a number that someone else is still saving after a second, so the numbers can have gaps. At the fourth such number it says "Not saved", and the student can try again.
-- `q` asks first if the plot has points that aren't the last design saved. Ctrl-C quits at once without asking, and unsaved points are lost, as they are when the terminal closes.
+- `q` asks first if any plot has points and, taken as a whole, is neither its starting points (in any order) nor its last saved design. If that's so of a plot that's out of sight, the question lists the plots, and calls the shared one Free play. Ctrl-C quits at once without asking, and unsaved points are lost, as they are when the terminal closes.
 - Any key closes the help or that question, except Page Up, Page Down and those with Ctrl or Alt. Alt and a letter is always read as two keys, Esc and that letter.
 - A mistake in a file of challenges stops the program with its line number and exit code 2.
+- So does a table that's unreadable, has no points, or has a bad heading or row. The message names the table, and the bad line's number if there is one, counting blank lines.
+- A table's name may lead out of the folder of the file of challenges, as `../designs/free-play-1.csv` does, or be a whole path.
+- No row of a table is rounded, clamped or skipped. Coordinates are plain digits, and headings and colors are in lower case, so `12.0`, `Blue`, a cell in quotes and a row of only commas are all refused.
