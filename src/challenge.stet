@@ -6,7 +6,13 @@ import ./points { Group, Point }
 import ./stats
 
 // A challenge with no goals is free play.
-pub data Challenge { title: Text, brief: Text = "", goals: List<Goal> = [] }
+pub data Challenge {
+  title: Text,
+  brief: Text = "",
+  goals: List<Goal> = [],
+  // The points of its tables, in the order listed. It's empty only if there are no tables.
+  start: List<Point> = [],
+}
 
 pub data Goal { scope: Scope, measure: Measure, condition: Condition }
 

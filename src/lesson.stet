@@ -1,14 +1,15 @@
 // The text in which a teacher writes challenges. challenges.txt is an example.
 import ./challenge { Challenge, Condition, Goal, Measure, Relation, Scope }
 import ./exact { Target }
-import ./points { Group }
+import ./points { Group, Point }
 
 const built_in_text: [u8] = embed "challenges.txt"
 
 pub table Problem | message: LogLine {
-  unknown_line    | "expected a line that starts with title:, brief: or goal:"
+  unknown_line    | "expected a line that starts with title:, brief:, goal: or start:"
   no_title        | "a challenge has to start with a title"
   no_goals        | "this challenge has no goals"
+  no_table_name   | "expected the name of a table"
   bad_measure     | "expected n, groups, mean-x, mean-y, slope or r, perhaps after each or a color"
   bad_condition   | "expected undefined, or one of < <= = >= > and a number, with spaces between"
   bad_number      | "expected a number with at most 12 digits before the point and 6 after it"
@@ -20,12 +21,20 @@ pub fn built_in() -> List<Challenge> {
   parse(built_in_text.utf8_lossy()) catch _ { panic("the built-in challenges are valid") }
 }
 
+// Reads challenges that have no tables.
 pub fn parse(text: Str) -> List<Challenge> {
+  parse_with_tables(text, _ => panic("these challenges have no tables"))
+}
+
+pub fn parse_with_tables<E>(
+  text: Str,
+  read_table: fn(Str) -> List<Point> fails E,
+) -> List<Challenge> {
   var challenges = List<Challenge>(), title_lines = List<Int>()
   for index, untrimmed in text.trim_prefix("\u{feff}").lines() {
     line = untrimmed.trim()
     if line.is_empty() or line.starts_with("#") { continue }
-    add_line(edit challenges, line) catch problem {
+    add_line(edit challenges, line, read_table) catch Problem(problem) {
       fail Mistake { line_number: index + 1, problem }
     }
 
@@ -40,7 +49,11 @@ pub fn parse(text: Str) -> List<Challenge> {
   challenges
 }
 
-fn add_line(edit challenges: List<Challenge>, line: Str) {
+fn add_line<E>(
+  edit challenges: List<Challenge>,
+  line: Str,
+  read_table: fn(Str) -> List<Point> fails E,
+) {
   (key, some(rest)) = line.cut(':') else fail Problem.unknown_line
   value = rest.trim()
   if key == "title" {
@@ -52,6 +65,10 @@ fn add_line(edit challenges: List<Challenge>, line: Str) {
   match key {
     "brief" => current.brief = "{current.brief} {value}".trim()
     "goal" => current.goals.push(parse_goal(value.words().list()))
+    "start" => {
+      if value.is_empty() { fail Problem.no_table_name }
+      current.start += read_table(value)
+    }
     else => fail Problem.unknown_line
   }
 }

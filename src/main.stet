@@ -4,12 +4,15 @@
 import cli
 import io
 import screen_io { ScreenIo }
+import system
 import terminal
 import extra/term_ui as ui
 import ./app { App }
 import ./challenge { Challenge }
 import ./designs
 import ./lesson
+import ./points { Point }
+import ./tables
 import ./view
 
 // Draw points on a scatter plot, and watch its statistics respond.
@@ -21,7 +24,7 @@ data Options {
 Options is cli.Cli { challenges as "--challenges FILE", out as "--out FOLDER" }
 
 // The only files that it writes are new ones, and those are designs that have been judged.
-claim never uses files except [io.read_text, io.make_folders, io.save_new]
+claim never uses files except [io.read, io.read_text, io.make_folders, io.save_new]
 claim never uses io.save_new except [designs.save]
 claim never uses designs.save except [view.export]
 
@@ -45,8 +48,29 @@ fn run_on_screen(edit app: App, folder: Path) -> ui.Ending {
   ending
 }
 
+data BadTable { message: LogLine }
+
+// A teacher may keep tables outside the lesson's folder, so the name may be any path.
+fn load_table(lesson_file: cli.File, name: Str) -> List<Point> {
+  path = if name.starts_with("/") { name } else { "{lesson_file.setting().parent_folder()}/{name}" }
+  contents = io.read(system.any_path(path)) catch e {
+    fail BadTable { message: "can't read the table {name}: {e}" }
+  }
+
+  // A byte that isn't UTF-8 spoils its row, so that the message can give the line.
+  tables.parse(contents.utf8_lossy()) catch mistake {
+    fail BadTable {
+      message: match mistake {
+        :no_points => "the table {name} has no points"
+        :bad_line(number, problem) => "line {number} of {name}: {problem.message}"
+      },
+    }
+  }
+}
+
 fn load_challenges(file: cli.File?) -> List<Challenge> {
-  if file is some(given) { lesson.parse(io.read_text(given.path())) } else { lesson.built_in() }
+  given = file else return lesson.built_in()
+  lesson.parse_with_tables(io.read_text(given.path()), name => load_table(given, name))
 }
 
 fn main() -> u8 {
@@ -54,6 +78,7 @@ fn main() -> u8 {
   challenges = load_challenges(options.challenges) catch e {
     return match e {
       io.Error(reason) => io.report(2, "drawdata: can't read the challenges: {reason}")
+      BadTable(bad) => io.report(2, "drawdata: {bad.message}")
       lesson.Mistake(mistake) => io.report(
         2,
         "drawdata: line {mistake.line_number} of the challenges: {mistake.problem.message}",

@@ -77,3 +77,58 @@ test "an unknown option stops the program before it draws" {
   Env.arguments = ["--colour"]
   expect main() == 2 and Stdout.out.is_empty()
 }
+
+const line_csv = "x,y,group\n30,40,blue\n40,45,blue\n50,50,blue\n60,55,blue\n70,60,blue\n"
+
+const week2 = """
+  title: Find the stray
+  start: line.csv
+  start: stray.csv
+  goal: r = 1
+  """
+
+fn write(path: Str, text: Str) { Fs.files[path] = copy text.bytes }
+
+fn give_week2(text: Str = week2) {
+  run_as_written()  // With a disk fault, it could rightly stop for another reason.
+  Env.arguments = ["--challenges", "week2/lesson.txt"]
+  write("week2/lesson.txt", text)
+  write("week2/line.csv", line_csv)
+  write("week2/stray.csv", "x,y,group\n90,10,orange\n")
+}
+
+fn stops_with(message: Str) -> Bool {
+  main() == 2 and Log.lines.any(line => line.contains(message)) and Stdout.out.is_empty()
+}
+
+test "a bad row stops the program with its table and its line" {
+  give_week2()
+  row = each("12.5,40,blue", "101,40,blue", "10,40,red", "10,40")
+  write("week2/line.csv", line_csv.replace("40,45,blue", row))
+  expect stops_with("line 3 of line.csv")
+}
+
+test "a row that isn't UTF-8 is reported with its line too" {
+  give_week2()
+  Fs.files["week2/line.csv"] = concat([line_csv, "10,", [0xa0], "40,blue\n"])
+  expect stops_with("line 7 of line.csv")
+}
+
+test "a table that's missing or has no points stops the program with its name" {
+  give_week2()
+  write("week2/stray.csv", "x,y,group\n")
+  expect stops_with("the table stray.csv has no points")
+  _ = Fs.files.swap_remove("week2/stray.csv")
+
+  // The working folder isn't where tables are looked for.
+  write("stray.csv", line_csv)
+  expect stops_with("can't read the table stray.csv")
+}
+
+test "a table is found from the folder of the file that names it" {
+  name = each("./data/my class.csv", "../week2/data/my class.csv", "/here/week2/data/my class.csv")
+  give_week2("title: T\nstart: {name}\ngoal: n > 0")
+  write("week2/data/my class.csv", line_csv)
+  Stdin.after(1s, "q")
+  expect main() == 0
+}
