@@ -1,6 +1,7 @@
 // A teacher's challenge, and how it's judged.
 part verdicts
 
+import ./changes
 import ./exact { Exact, Side, Target }
 import ./points { Group, Point }
 import ./stats
@@ -26,6 +27,8 @@ pub table Measure | word: Str | places: Size {
   mean_y          | "mean-y"  | 1
   slope           | "slope"   | 3
   correlation     | "r"       | 3
+  added           | "added"   | 0
+  removed         | "removed" | 0
 }
 
 pub type Condition = undefined | compared(Relation, Target)
@@ -45,7 +48,9 @@ table allows(relation: Relation, side: Side) -> Bool {
   _                                 | _      => false
 }
 
-pub fn Measure.value_for(self, data: [Point]) -> Exact? {
+pub fn Measure.needs_start(self) -> Bool { self is :added | :removed }
+
+pub fn Measure.value_for(self, data: [Point], start: [Point]) -> Exact? {
   totals = stats.sums(data)
   match self {
     :count => exact.ratio(totals.count, 1)
@@ -54,6 +59,8 @@ pub fn Measure.value_for(self, data: [Point]) -> Exact? {
     :mean_y => totals.mean_y()
     :slope => totals.slope()
     :correlation => totals.correlation()
+    :added => exact.ratio(changes.unmatched(data, start), 1)
+    :removed => exact.ratio(changes.unmatched(start, data), 1)
   }
 }
 
@@ -78,30 +85,42 @@ pub fn Goal.subjects(self, data: [Point]) -> List<Group?> {
   }
 }
 
-pub fn Goal.holds_for(self, data: [Point], subject: Group?) -> Bool {
-  // This ties a goal to the verdicts that are proved in verdicts.stet.
-  claim if subject is none { result == @condition.accepts(@measure.value_for(data)) }
-  claim if subject is some(group) {
-    result == @condition.accepts(@measure.value_for(data.filter(point => point.group == group)))
-  }
-
-  @condition.accepts(@measure.value_for(points.members(data, subject)))
+pub fn Goal.value_for(self, data: [Point], start: [Point], subject: Group?) -> Exact? {
+  @measure.value_for(points.members(data, subject), points.members(start, subject))
 }
 
-pub fn Goal.is_met(self, data: [Point]) -> Bool {
+pub fn Goal.holds_for(self, data: [Point], start: [Point], subject: Group?) -> Bool {
+  // This ties a goal to the verdicts that are proved in verdicts.stet.
+  claim if subject is none {
+    result == @condition.accepts(@measure.value_for(data, start))
+  }
+
+  claim if subject is some(group) {
+    result == @condition.accepts(
+      @measure.value_for(
+        data.filter(point => point.group == group),
+        start.filter(point => point.group == group),
+      )
+    )
+  }
+
+  @condition.accepts(@value_for(data, start, subject))
+}
+
+pub fn Goal.is_met(self, data: [Point], start: [Point]) -> Bool {
   claim result == match @scope {
-    :overall => @holds_for(data, none)
-    :only(group) => @holds_for(data, group)
+    :overall => @holds_for(data, start, none)
+    :only(group) => @holds_for(data, start, group)
     // No group with a point is let off, and an empty plot doesn't win by having no groups.
-    :each_group => data.size > 0 and every point in data { @holds_for(data, point.group) }
+    :each_group => data.size > 0 and every point in data { @holds_for(data, start, point.group) }
   }
 
   subjects = @subjects(data)
-  not subjects.is_empty() and subjects.all(subject => @holds_for(data, subject))
+  not subjects.is_empty() and subjects.all(subject => @holds_for(data, start, subject))
 }
 
 pub fn Challenge.is_met(self, data: [Point]) -> Bool {
-  claim result == every goal in @goals { goal.is_met(data) }
+  claim result == every goal in @goals { goal.is_met(data, @start) }
 
-  @goals.all(goal => goal.is_met(data))
+  @goals.all(goal => goal.is_met(data, @start))
 }

@@ -10,7 +10,9 @@ pub table Problem | message: LogLine {
   no_title        | "a challenge has to start with a title"
   no_goals        | "this challenge has no goals"
   no_table_name   | "expected the name of a table"
-  bad_measure     | "expected n, groups, mean-x, mean-y, slope or r, perhaps after each or a color"
+  bad_measure     | "expected n, groups, mean-x, mean-y, slope, r, added or removed, perhaps after each or a color"
+  each_change     | "added and removed may come after a color, but not after each"
+  no_table        | "added and removed need a challenge that has a table"
   bad_condition   | "expected undefined, or one of < <= = >= > and a number, with spaces between"
   bad_number      | "expected a number with at most 12 digits before the point and 6 after it"
 }
@@ -30,7 +32,7 @@ pub fn parse_with_tables<E>(
   text: Str,
   read_table: fn(Str) -> List<Point> fails E,
 ) -> List<Challenge> {
-  var challenges = List<Challenge>(), title_lines = List<Int>()
+  var challenges = List<Challenge>(), title_lines = List<Int>(), goal_lines = List<Int>()
   for index, untrimmed in text.trim_prefix("\u{feff}").lines() {
     line = untrimmed.trim()
     if line.is_empty() or line.starts_with("#") { continue }
@@ -39,11 +41,20 @@ pub fn parse_with_tables<E>(
     }
 
     title_lines.grow_to(challenges.size, index + 1)
+    if line.starts_with("goal:") { goal_lines.push(index + 1) }
   }
 
   if challenges.is_empty() { fail Mistake { line_number: 1, problem: :no_title } }
   if challenges.find_where(one => one.goals.is_empty()) is some(at) {
     fail Mistake { line_number: title_lines[at], problem: :no_goals }
+  }
+
+  // This waits until the end, since a goal may come before its challenge's tables.
+  lacks_table = challenges.flat_map(
+    one => one.goals.map(goal => goal.measure.needs_start() and one.start.is_empty())
+  )
+  if lacks_table.find(true) is some(at) {
+    fail Mistake { line_number: goal_lines[at], problem: :no_table }
   }
 
   challenges
@@ -78,6 +89,7 @@ fn parse_goal(words: [Str]) -> Goal {
   rest = if scope is none { words } else { words[1..] }
   name = rest.first() else fail Problem.bad_measure
   measure = Measure.all.first_where(one => one.word == name) else fail Problem.bad_measure
+  if scope == :each_group and measure.needs_start() { fail Problem.each_change }
   Goal { scope: scope else :overall, measure, condition: parse_condition(rest[1..]) }
 }
 

@@ -10,21 +10,46 @@ test "a teacher's file is read, even one from Notepad" {
   expect parse(text) == [Challenge { title: "A: B", brief: "One. Two.", goals }]
 }
 
+const one_point = at([(1, 2)])
+
+fn parse_any_tables(text: Str) -> List<Challenge> { parse_with_tables(text, _ => one_point) }
+
+fn is_each_change(goal: Goal) -> Bool {
+  goal.scope is :each_group and goal.measure is :added | :removed
+}
+
 test "a goal is shown in words that mean the same" (goal: Goal) {
-  expect parse("title: T\ngoal: {goal_text(goal)}")[0].goals == [goal]
+  text = "title: T\ngoal: {goal_text(goal)}\nstart: t.csv"
+  if is_each_change(goal) {
+    expect parse_any_tables(text) fails Mistake { line_number: 2, problem: :each_change }
+  } else {
+    expect parse_any_tables(text)[0].goals == [goal]
+  }
 }
 
 test "every goal in a file reaches its own challenge" (drafts: List<(Goal, List<Goal>)>) {
   if drafts.is_empty() { return }
   var text = "", expected = List<Challenge>()
   for index, (first, rest) in drafts {
-    goals = [first] + rest
+    // `each added` and `each removed` are mistakes, so those are asked of all of the points.
+    goals = ([first] + rest).map(goal => if is_each_change(goal) {
+      Goal { ..goal, scope: :overall }
+    } else {
+      goal
+    })
+
+    has_table = goals.any(goal => goal.measure is :added | :removed)
     text.add("title: Week {index}\n")
+    if has_table { text.add("start: t.csv\n") }
     for goal in goals { text.add("goal: {goal_text(goal)}\n") }
-    expected.push(Challenge { title: "Week {index}", goals })
+    expected.push(Challenge {
+      title: "Week {index}",
+      goals,
+      start: if has_table { one_point } else { [] },
+    })
   }
 
-  expect parse(text) == expected
+  expect parse_any_tables(text) == expected
 }
 
 // The round trips would pass even if two signs were swapped, since one table reads and writes them.
@@ -45,6 +70,9 @@ test "a mistake is reported with its line" {
     ("goal:", Problem.bad_measure),
     ("goal: each", Problem.bad_measure),
     ("goal: red r > 0", Problem.bad_measure),
+    ("goal: added = 1", Problem.no_table),
+    ("goal: blue removed undefined", Problem.no_table),
+    ("goal: each added = 1", Problem.each_change),
     ("goal: r >0", Problem.bad_condition),
     ("goal: r => 0", Problem.bad_condition),
     ("goal: r > high", Problem.bad_number),
@@ -101,5 +129,5 @@ test "a built-in challenge isn't met by a design that its brief rules out" {
   )
 
   attempted = built_in().first_where(one => one.title == title) else panic("it's built in")
-  expect attempted.goals.count(goal => not goal.is_met(design)) == 1
+  expect attempted.goals.count(goal => not goal.is_met(design, [])) == 1
 }

@@ -84,7 +84,13 @@ const week2 = """
   title: Find the stray
   start: line.csv
   start: stray.csv
+  goal: added = 0
+  goal: removed = 1
+  goal: blue removed = 0
   goal: r = 1
+
+  title: Anything
+  goal: n >= 1
   """
 
 fn write(path: Str, text: Str) { Fs.files[path] = copy text.bytes }
@@ -123,6 +129,16 @@ test "a table that's missing or has no points stops the program with its name" {
   // The working folder isn't where tables are looked for.
   write("stray.csv", line_csv)
   expect stops_with("can't read the table stray.csv")
+}
+
+test "each removed, or added with no table, stops the program with the goal's line" {
+  (goal, mistaken, message) = each(
+    ("blue removed = 0", "each removed = 0", "line 6 of the challenges"),
+    ("n >= 1", "added = 1", "line 10 of the challenges"),
+  )
+
+  give_week2(week2.replace(goal, mistaken))
+  expect stops_with(message)
 }
 
 test "a table is found from the folder of the file that names it" {

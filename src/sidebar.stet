@@ -29,13 +29,14 @@ pub fn show(state: App) {
 fn challenge_card(state: App) {
   spec goals = state.challenge().goals
   claim (solved_banner called)
-    == (goals.size > 0 and every goal in goals { goal.is_met(state.data()) })
+    == (goals.size > 0
+      and every goal in goals { goal.is_met(state.data(), state.challenge().start) })
 
   current = state.challenge()
   number = caption("{state.challenge_number()}/{state.challenges.size} ")
   ui.styled_text([number, Run { text: current.title, style: look.strong }, caption("  n next")])
   if not current.brief.is_empty() { ui.text(current.brief) }
-  for goal in current.goals { goal_row(goal, state.data()) }
+  for goal in current.goals { goal_row(goal, state.data(), current.start) }
   if not current.goals.is_empty() and current.is_met(state.data()) {
     solved_banner()
   } else {
@@ -51,8 +52,8 @@ fn solved_banner() {
   })
 }
 
-fn goal_row(goal: Goal, data: [Point]) {
-  verdict = if goal.is_met(data) {
+fn goal_row(goal: Goal, data: [Point], start: [Point]) {
+  verdict = if goal.is_met(data, start) {
     Run { text: "✓ ", style: Style { color: :green } }
   } else {
     Run { text: "✗ ", style: Style { color: :red } }
@@ -61,26 +62,26 @@ fn goal_row(goal: Goal, data: [Point]) {
   ui.styled_text([
     verdict,
     Run { text: lesson.goal_text(goal) },
-    caption("  {progress(goal, data)}"),
+    caption("  {progress(goal, data, start)}"),
   ])
 }
 
 // Says where a goal stands. For one about each group, that's the first group that misses it.
-fn progress(goal: Goal, data: [Point]) -> Text {
+fn progress(goal: Goal, data: [Point], start: [Point]) -> Text {
   match goal.scope {
-    :overall => reading(goal, data)
-    :only(group) => reading(goal, points.members(data, group))
+    :overall => reading(goal, goal.value_for(data, start, none))
+    :only(group) => reading(goal, goal.value_for(data, start, group))
     :each_group => {
-      group =
-        points.groups_in(data).first_where(one => not goal.holds_for(data, one)) else return ""
-      "{look.mark(group)} {reading(goal, points.members(data, group))}"
+      group = points.groups_in(data).first_where(one => not goal.holds_for(data, start, one))
+        else return ""
+      "{look.mark(group)} {reading(goal, goal.value_for(data, start, group))}"
     }
   }
 }
 
 // Uses words where the rounded number would seem to contradict the verdict.
-fn reading(goal: Goal, members: [Point]) -> Text {
-  value = goal.measure.value_for(members) else return "undefined"
+fn reading(goal: Goal, measured: Exact?) -> Text {
+  value = measured else return "undefined"
   text = value.rounded(goal.measure.places)
   :compared(_, target) = goal.condition else return text
   shown = Target.read(text) else panic("a statistic is a small number")

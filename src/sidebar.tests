@@ -119,17 +119,17 @@ fn overall_goal(measure: Measure, relation: Relation, target: Target) -> Goal {
 
 test "a student who believes a goal's reading gets its verdict right" (scene: Scene, nudge: i8) {
   measure = each(Measure.all)
-  value = measure.value_for(scene.data) else return
+  value = measure.value_for(scene.data, four_slopes) else return
 
   // Only a target that's close to the value can be crossed by rounding.
   near = Target.read(value.rounded(each(0, 1, 3, 6))) else panic("it's a number")
   target = Target.units(near.units + Int(nudge))
-  text = reading(overall_goal(measure, :exactly, target), scene.data)
+  text = reading(overall_goal(measure, :exactly, target), value)
   shown = Target.read(text)
   seems_under = text == "just under" or (shown is some(number) and number < target)
   seems_over = text == "just over" or (shown is some(number) and number > target)
-  expect seems_under == overall_goal(measure, :less, target).is_met(scene.data)
-  expect seems_over == overall_goal(measure, :more, target).is_met(scene.data)
+  expect seems_under == overall_goal(measure, :less, target).is_met(scene.data, four_slopes)
+  expect seems_over == overall_goal(measure, :more, target).is_met(scene.data, four_slopes)
   expect (text == "exactly" or shown == target)
-    == overall_goal(measure, :exactly, target).is_met(scene.data)
+    == overall_goal(measure, :exactly, target).is_met(scene.data, four_slopes)
 }

@@ -54,6 +54,19 @@ pub fn strongest(all: [(Spot, Fraction)]) -> (Spot, Fraction)? {
   best
 }
 
+// Crosses out one pair of matching points at a time, and returns what's left of each list.
+pub fn paired_off(data: [Point], start: [Point]) -> (List<Point>, List<Point>) {
+  var added = List<Point>(), removed = copy start
+  for point in data {
+    match removed.find_where(p => (p.x, p.y, p.group) == (point.x, point.y, point.group)) {
+      some(at) => _ = removed.remove(at)
+      none => added.push(point)
+    }
+  }
+
+  (added, removed)
+}
+
 pub fn mean_text(data: [Point]) -> Text {
   (x, y) = mean(data) else return "undefined"
   (x_tenths, y_tenths) = (nearest(x, 10), nearest(y, 10))

@@ -19,16 +19,17 @@ spec fn ratio_compares(top: Int, bottom: Int, relation: Relation, target: Target
 // units are millionths.
 pub proof fn counts_and_means_are_judged_exactly(
   data: [Point],
+  start: [Point],
   relation: Relation,
   target: Target,
 ) {
   spec totals = stats.sums(data)
   spec condition = Condition.compared(relation, target)
-  claim condition.accepts(Measure.count.value_for(data))
+  claim condition.accepts(Measure.count.value_for(data, start))
     == ratio_compares(data.size, 1, relation, target)
-  claim condition.accepts(Measure.mean_x.value_for(data))
+  claim condition.accepts(Measure.mean_x.value_for(data, start))
     == ratio_compares(totals.x, data.size, relation, target)
-  claim condition.accepts(Measure.mean_y.value_for(data))
+  claim condition.accepts(Measure.mean_y.value_for(data, start))
     == ratio_compares(totals.y, data.size, relation, target)
 
   ratio_is_judged_exactly(totals.count, 1, relation, target)
@@ -39,12 +40,17 @@ pub proof fn counts_and_means_are_judged_exactly(
 }
 
 // A goal about `groups` counts the different colors among the points.
-pub proof fn groups_are_judged_exactly(data: [Point], relation: Relation, target: Target) {
+pub proof fn groups_are_judged_exactly(
+  data: [Point],
+  start: [Point],
+  relation: Relation,
+  target: Target,
+) {
   spec colors = one_if_used(data, :blue)
     + one_if_used(data, :orange)
     + one_if_used(data, :green)
     + one_if_used(data, :pink)
-  claim Condition.compared(relation, target).accepts(Measure.groups.value_for(data))
+  claim Condition.compared(relation, target).accepts(Measure.groups.value_for(data, start))
     == compares(colors * 1_000_000, relation, target.units)
 
   prove points.groups_in(data).size == colors
@@ -56,11 +62,11 @@ spec fn one_if_used(data: [Point], group: Group) -> Int {
 }
 
 // A goal that ends in `undefined` is met by just the data that has no such number.
-pub proof fn undefined_is_judged_exactly(data: [Point], measure: Measure) {
+pub proof fn undefined_is_judged_exactly(data: [Point], start: [Point], measure: Measure) {
   spec has_one_x = every p in data { p.x == data[0].x }
   spec has_one_y = every p in data { p.y == data[0].y }
-  claim Condition.undefined.accepts(measure.value_for(data)) == match measure {
-    :count | :groups => false
+  claim Condition.undefined.accepts(measure.value_for(data, start)) == match measure {
+    :count | :groups | :added | :removed => false
     :mean_x | :mean_y => data.size == 0
     :slope => has_one_x
     :correlation => has_one_x or has_one_y
@@ -69,11 +75,16 @@ pub proof fn undefined_is_judged_exactly(data: [Point], measure: Measure) {
   stats.undefined_only_without_spread(data)
 }
 
-pub proof fn slope_is_judged_exactly(data: [Point], relation: Relation, target: Target) {
+pub proof fn slope_is_judged_exactly(
+  data: [Point],
+  start: [Point],
+  relation: Relation,
+  target: Target,
+) {
   spec totals = stats.sums(data)
   spec xx = totals.count * totals.xx - totals.x * totals.x
   spec xy = totals.count * totals.xy - totals.x * totals.y
-  claim Condition.compared(relation, target).accepts(Measure.slope.value_for(data))
+  claim Condition.compared(relation, target).accepts(Measure.slope.value_for(data, start))
     == ratio_compares(xy, xx, relation, target)
 
   if xx > 0 {
@@ -81,14 +92,19 @@ pub proof fn slope_is_judged_exactly(data: [Point], relation: Relation, target: 
   }
 }
 
-pub proof fn correlation_is_judged_exactly(data: [Point], relation: Relation, target: Target) {
+pub proof fn correlation_is_judged_exactly(
+  data: [Point],
+  start: [Point],
+  relation: Relation,
+  target: Target,
+) {
   spec totals = stats.sums(data)
   spec xx = totals.count * totals.xx - totals.x * totals.x
   spec yy = totals.count * totals.yy - totals.y * totals.y
   spec xy = totals.count * totals.xy - totals.x * totals.y
   spec ours = exact.signed_square(xy * 1_000_000)
   spec theirs = exact.signed_square(target.units) * (xx * yy)
-  claim Condition.compared(relation, target).accepts(Measure.correlation.value_for(data))
+  claim Condition.compared(relation, target).accepts(Measure.correlation.value_for(data, start))
     == (xx > 0 and yy > 0 and compares(ours, relation, theirs))
 
   if xx > 0 and yy > 0 {
