@@ -2,6 +2,7 @@
 import random { Rng }
 import ./brush { Brush }
 import ./challenge { Challenge }
+import ./changes
 import ./history { History }
 import ./hold { Hold }
 import ./points { Group, Point, Spot }
@@ -19,6 +20,8 @@ pub type Shading = off | overall | group
 pub type Dialog = help | confirm_quit
 pub type Selection = nearest | under_brush | group | everything
 
+pub data Plot { history: History, last_saved: List<Point> = [] }
+
 pub type App {
   pub readonly cursor: Spot = Spot { x: 50, y: 50 },
   // The group that new points join.
@@ -35,30 +38,48 @@ pub type App {
   pub readonly challenges: List<Challenge>,
   pub readonly challenge_index: Size = 0,
   pub dialog: Dialog? = none,
-  pub readonly last_saved: List<Point> = [],
-  history: History = History.new(),
+  // One for each challenge. A challenge with no table leaves its own empty, and uses free play's.
+  pub readonly plots: List<Plot>,
   rng: Rng,
 }
+  claim @plots.size == @challenges.size and @challenge_index < @challenges.size
   // Nothing is drawn, erased or undone under points that are in hand, so putting them down or back
   // can't lose any.
-  claim if @held is some(held) { held.is_move_of(@history.current) }
+  claim if @held is some(held) {
+    held.is_move_of(@plots[plot_for(@challenges, @challenge_index)].history.current)
+  }
 
 pub fn App.new(challenges: [Challenge], seed: Int) -> App {
-  App { challenges: challenges + [free_play], rng: random.new(seed) }
+  all = challenges + [free_play]
+  App {
+    challenges: all,
+    plots: all.map(one => Plot { history: History.new(one.start) }),
+    rng: random.new(seed),
+  }
 }
 
 pub fn App.challenge(self) -> read Challenge { @challenges[@challenge_index] }
 
 pub fn App.challenge_number(self) -> Size { @challenge_index + 1 }
 
-// The points stay, so a design can be tried against another challenge.
+fn plot_for(challenges: [Challenge], index: Size) -> Size {
+  if challenges[index].has_table() { index } else { challenges.size - 1 }
+}
+
+pub fn App.plot_index(self) -> Size { plot_for(@challenges, @challenge_index) }
+
+fn App.plot(self) -> edit Plot { @plots[@plot_index()] }
+
+// The points stay on their plots, so a design can be tried against another challenge with no table.
 pub fn App.step_challenge(edit self, step: Int) {
+  proved require @held is none
+
   @challenge_index = (@challenge_index + step).floor_mod(@challenges.size)
 }
 
 // The points as the student sees them now.
 pub fn App.data(self) -> [Point] {
-  if @held is some(held) { held.data } else { @history.current }
+  if @held is some(held) { held.data } else { @plot().history.current }
 }
 
 pub fn App.move(edit self, right: Int, up: Int) {
@@ -80,21 +101,21 @@ pub fn App.place(edit self) {
   proved require @held is none
   claim @data() == old @data() + [Point { x: @cursor.x, y: @cursor.y, group: @group }]
 
-  @history.add([@cursor.point_in(@group)])
+  @plot().history.add([@cursor.point_in(@group)])
 }
 
 pub fn App.stamp(edit self) {
   proved require @held is none
   claim only_adds(old @data(), @data(), 15)
 
-  @history.add(@brush.cloud(@cursor, @group, edit @rng))
+  @plot().history.add(@brush.cloud(@cursor, @group, edit @rng))
 }
 
 fn App.spray(edit self) {
   proved require @held is none
   claim only_adds(old @data(), @data(), 3)
 
-  @history.add(@brush.spray(@cursor, @group, edit @rng))
+  @plot().history.add(@brush.spray(@cursor, @group, edit @rng))
 }
 
 pub fn App.toggle_spray(edit self) {
@@ -110,7 +131,7 @@ pub fn App.erase_nearest(edit self) {
   proved require @held is none
 
   match @brush.nearest(@cursor, @data()) {
-    some(at) => @history.set(@data()[..at] + @data()[at + 1..])
+    some(at) => @plot().history.set(@data()[..at] + @data()[at + 1..])
     none => @notice = nothing_in_reach
   }
 }
@@ -118,33 +139,37 @@ pub fn App.erase_nearest(edit self) {
 pub fn App.erase_under_brush(edit self) {
   proved require @held is none
 
-  @history.set(@data().filter(point => not @brush.covers(@cursor, point)))
+  @plot().history.set(@data().filter(point => not @brush.covers(@cursor, point)))
 }
 
 pub fn App.clear(edit self) {
   proved require @held is none
 
-  @history.set([])
-  @notice = "Cleared. Press u to undo."
+  @plot().history.set(@challenge().start)
+  @notice = if @challenge().has_table() {
+    "Back to the starting points. Press u to undo."
+  } else {
+    "Cleared. Press u to undo."
+  }
 }
 
 pub fn App.undo(edit self) {
   proved require @held is none
 
-  if not @history.undo() { @notice = "There's nothing to undo." }
+  if not @plot().history.undo() { @notice = "There's nothing to undo." }
 }
 
 pub fn App.redo(edit self) {
   proved require @held is none
 
-  if not @history.redo() { @notice = "There's nothing to redo." }
+  if not @plot().history.redo() { @notice = "There's nothing to redo." }
 }
 
 pub fn App.pick_up(edit self, selection: Selection) {
   proved require @held is none
   claim @data() == old @data()
 
-  data = @history.current
+  data = @plot().history.current
   nearest = @brush.nearest(@cursor, data)
   @held = hold.pick_up(data, at => match selection {
     :nearest => nearest == at
@@ -178,7 +203,7 @@ pub fn App.reshape(edit self, change: Reshape) {
 pub fn App.put_down(edit self) {
   claim @held is none and @data() == old @data()
 
-  if @held.take() is some(held) { @history.set(held.data) }
+  if @held.take() is some(held) { @plot().history.set(held.data) }
 }
 
 pub fn App.put_back(edit self) { @held = none }
@@ -214,9 +239,24 @@ pub fn App.jump_to_star(edit self) {
 }
 
 pub fn App.mark_saved(edit self) {
-  claim @last_saved == old @data()
+  claim @plot().last_saved == old @data()
 
-  @last_saved = @data()
+  @plot().last_saved = @data()
 }
 
-pub fn App.has_unsaved_points(self) -> Bool { not @data().is_empty() and @data() != @last_saved }
+// The points of any plot, with those in hand where they'd be put down.
+pub fn App.data_of(self, index: Size) -> [Point] {
+  if index == @plot_index() { @data() } else { @plots[index].history.current }
+}
+
+fn App.is_unsaved(self, index: Size) -> Bool {
+  data = @data_of(index)
+  not data.is_empty()
+    and data != @plots[index].last_saved
+    and not changes.are_same(data, @challenges[index].start)
+}
+
+// Returns the positions of the plots whose points would be lost by quitting.
+pub fn App.unsaved_plots(self) -> List<Size> {
+  List.filled_by(@plots.size, index => Size(index)).filter(index => @is_unsaved(index))
+}

@@ -15,6 +15,8 @@ pub data Challenge {
   start: List<Point> = [],
 }
 
+pub fn Challenge.has_table(self) -> Bool { not @start.is_empty() }
+
 pub data Goal { scope: Scope, measure: Measure, condition: Condition }
 
 // `each_group` is about the groups that have points.

@@ -18,3 +18,7 @@ pub fn unmatched(data: [Point], others: [Point]) -> Size {
 
   count
 }
+
+pub fn are_same(data: [Point], others: [Point]) -> Bool {
+  unmatched(data, others) == 0 and unmatched(others, data) == 0
+}

@@ -14,7 +14,8 @@ pub fn show() {
         ("s", "start or stop spraying"),
         ("c v", "stamp a cloud, vary its shape"),
         ("[ ]", "smaller or larger brush"),
-        ("x X C", "erase one, a brushful or all"),
+        ("x X", "erase one, or a brushful"),
+        ("C", "clear, or go back to the start"),
         ("u U", "undo, redo"),
       ])
       section("Explore", [

@@ -1,5 +1,6 @@
 import ./app { App, Shading }
 import ./challenge { Challenge }
+import ./lesson
 import ./points { Coordinate, Group, Point, Spot }
 
 pub fn at(pairs: [(Coordinate, Coordinate)], group: Group = :blue) -> List<Point> {
@@ -45,3 +46,35 @@ pub const four_slopes = at([(10, 20), (22, 31), (35, 58)], :blue)
   + at([(60, 90), (85, 72), (85, 72)], :orange)
   + at([(70, 5), (73, 40)], :green)
   + at([(20, 80), (24, 60), (27, 45)], :pink)
+
+pub const line_csv = "x,y,group\n30,40,blue\n40,45,blue\n50,50,blue\n60,55,blue\n70,60,blue\n"
+pub const line_points = at([(30, 40), (40, 45), (50, 50), (60, 55), (70, 60)])
+pub const stray_points = at([(90, 10)], :orange)
+
+pub const week2_text = """
+  title: Topple it
+  start: line.csv
+  goal: added = 1
+  goal: slope < 0
+
+  title: Find the stray
+  start: line.csv
+  start: stray.csv
+  goal: added = 0
+  goal: removed = 1
+  goal: blue removed = 0
+  goal: r = 1
+
+  title: Anything
+  goal: n >= 1
+  """
+
+pub fn week2() -> App {
+  challenges = lesson.parse_with_tables(week2_text, name => if name == "line.csv" {
+    line_points
+  } else {
+    stray_points
+  })
+
+  App.new(challenges, seed: 1)
+}

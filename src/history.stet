@@ -15,7 +15,7 @@ pub type History {
   future: List<Version> = [],
 }
 
-pub fn History.new() -> History { History {} }
+pub fn History.new(start: [Point] = []) -> History { History { current: start } }
 
 // Changes `current` to this version, and returns the one that changes it back.
 fn switch(edit current: List<Point>, version: Version) -> Version {

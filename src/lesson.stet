@@ -51,7 +51,7 @@ pub fn parse_with_tables<E>(
 
   // This waits until the end, since a goal may come before its challenge's tables.
   lacks_table = challenges.flat_map(
-    one => one.goals.map(goal => goal.measure.needs_start() and one.start.is_empty())
+    one => one.goals.map(goal => goal.measure.needs_start() and not one.has_table())
   )
   if lacks_table.find(true) is some(at) {
     fail Mistake { line_number: goal_lines[at], problem: :no_table }

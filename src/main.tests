@@ -2,6 +2,7 @@
 import sockets { FakeSignals }
 import system { FakeDisk, FakeEnv, FakeLog, FakeStdin, FakeStdout }
 import unix { FakeTerminal }
+import ./helpers { line_csv, week2_text }
 
 with Env = FakeEnv.new(),
   Fs, Disk, FileInfo, FileControl = FakeDisk.new(),
@@ -78,24 +79,9 @@ test "an unknown option stops the program before it draws" {
   expect main() == 2 and Stdout.out.is_empty()
 }
 
-const line_csv = "x,y,group\n30,40,blue\n40,45,blue\n50,50,blue\n60,55,blue\n70,60,blue\n"
-
-const week2 = """
-  title: Find the stray
-  start: line.csv
-  start: stray.csv
-  goal: added = 0
-  goal: removed = 1
-  goal: blue removed = 0
-  goal: r = 1
-
-  title: Anything
-  goal: n >= 1
-  """
-
 fn write(path: Str, text: Str) { Fs.files[path] = copy text.bytes }
 
-fn give_week2(text: Str = week2) {
+fn give_week2(text: Str = week2_text) {
   run_as_written()  // With a disk fault, it could rightly stop for another reason.
   Env.arguments = ["--challenges", "week2/lesson.txt"]
   write("week2/lesson.txt", text)
@@ -133,11 +119,11 @@ test "a table that's missing or has no points stops the program with its name" {
 
 test "each removed, or added with no table, stops the program with the goal's line" {
   (goal, mistaken, message) = each(
-    ("blue removed = 0", "each removed = 0", "line 6 of the challenges"),
-    ("n >= 1", "added = 1", "line 10 of the challenges"),
+    ("blue removed = 0", "each removed = 0", "line 11 of the challenges"),
+    ("n >= 1", "added = 1", "line 15 of the challenges"),
   )
 
-  give_week2(week2.replace(goal, mistaken))
+  give_week2(week2_text.replace(goal, mistaken))
   expect stops_with(message)
 }
 
@@ -145,6 +131,14 @@ test "a table is found from the folder of the file that names it" {
   name = each("./data/my class.csv", "../week2/data/my class.csv", "/here/week2/data/my class.csv")
   give_week2("title: T\nstart: {name}\ngoal: n > 0")
   write("week2/data/my class.csv", line_csv)
-  Stdin.after(1s, "q")
+  Stdin.after(1s, "eq")
+  expect main() == 0 and Fs.files["designs/1-t-1.csv"] == line_csv
+}
+
+test "a spreadsheet's table opens, and is saved in the program's own form" {
+  give_week2("title: Sheet\nstart: sheet.csv\ngoal: added = 0")
+  write("week2/sheet.csv", "\u{feff}x,y\r\n10, 20\r\n10,20\r\n\r\n10,30\r\n")
+  Stdin.after(1s, "eq")
   expect main() == 0
+  expect Fs.files["designs/1-sheet-1.csv"] == "x,y,group\n10,20,blue\n10,20,blue\n10,30,blue\n"
 }

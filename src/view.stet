@@ -3,6 +3,7 @@ import io
 import extra/term_ui as ui
 import extra/tui { Run }
 import ./app { App }
+import ./changes
 import ./chart
 import ./designs
 import ./grid { Grid }
@@ -53,13 +54,28 @@ fn help_dialog(edit state: App) {
 
 fn quit_or_ask(edit state: App) {
   // It quits without asking just when there's nothing to lose.
-  claim (ui.quit called) == (old state.data().size == 0 or old state.data() == old state.last_saved)
+  claim (ui.quit called)
+    == every index in 0..(old state).plots.size { has_nothing_to_lose(old state, index) }
 
-  if state.has_unsaved_points() { state.dialog = :confirm_quit } else { ui.quit() }
+  if state.unsaved_plots().is_empty() { ui.quit() } else { state.dialog = :confirm_quit }
+}
+
+spec fn has_nothing_to_lose(state: App, index: Size) -> Bool {
+  data = state.data_of(index)
+  data.size == 0
+    or data == state.plots[index].last_saved
+    or changes.are_same(data, state.challenges[index].start)
 }
 
 fn quit_dialog(edit state: App) {
   ui.dialog("quit", "Quit without saving these points?", () => {
+    unsaved = state.unsaved_plots()
+    if unsaved.any(index => index != state.plot_index()) {
+      for index in unsaved {
+        ui.text("Unsaved: {index + 1}/{state.challenges.size} {state.challenges[index].title}")
+      }
+    }
+
     ui.text("Press y to quit, or any other key to stay.")
     if ui.is_pressed(:char('y')) { ui.quit() }
     close_at_any_key(edit state)

@@ -2,7 +2,7 @@
 import system { FakeDisk }
 import extra/tui { Frame }
 import ./challenge
-import ./helpers { at }
+import ./helpers { at, line_csv, line_points, stray_points, week2 }
 import ./lesson
 import ./points { Point }
 
@@ -468,8 +468,8 @@ test "q asks first only if points would be lost" {
   expect not screen_after(each("q", "pceq", "cqn")).contains("Quit without saving")
 }
 
-fn quits_after(typed: Str) -> Bool {
-  var state = App.new(lesson.built_in(), seed: 1), session = ui.Session.new((80, 24))
+fn quits_after(typed: Str, take start: App = App.new(lesson.built_in(), seed: 1)) -> Bool {
+  var state = start, session = ui.Session.new((80, 24))
   session.send_keys(typed, uses_alt: false)
   _ = session.render((edit provider) => with ui.View = edit provider {
     show(edit state, "designs")
@@ -517,4 +517,78 @@ test "whatever is typed, every point shows, and all of it can be undone" (choice
   expect shown is none or shown == state.data().size
   _ = type_keys(edit state, "u".repeat(choices.size))
   expect state.data().is_empty()
+}
+
+// Goes from (50, 50) to (90, 10).
+const to_stray = "lj".repeat(8)
+
+fn week2_after(typed: Str) -> Text {
+  var state = week2()
+  type_keys(edit state, typed).text()
+}
+
+test "erasing the stray solves it, C brings back the start, and u solves it again" {
+  var state = week2()
+  opened = type_keys(edit state, "n").text()
+  expect opened.contains("all    n 6") and opened.contains("slope -0.357  r -0.434")
+  solved = type_keys(edit state, "{to_stray}x").text()
+  for text in ["✓ added = 0  0", "✓ removed = 1  1", "✓ blue removed = 0  0", "Solved!"] {
+    expect solved.contains(text)
+  }
+
+  _ = type_keys(edit state, "e")
+  expect Fs.files["designs/2-find-the-stray-1.csv"] == line_csv
+  expect type_keys(edit state, "C").text().contains("Back to the starting points")
+  expect state.data() == line_points + stray_points
+  expect type_keys(edit state, "u").text().contains("Solved!")
+}
+
+test "added and removed follow held points, colors and stacks" {
+  var state = week2()
+  steps = [
+    ("ndl", 1, 1, 1),
+    ("h\r", 0, 0, 0),
+    ("x", 0, 1, 1),
+    ("2 ", 1, 1, 1),
+    ("1 ", 1, 0, 0),
+    (" ", 2, 0, 0),
+  ]
+
+  for (typed, added, removed, blue) in steps {
+    screen = type_keys(edit state, typed).text()
+    expect screen.contains("added = 0  {added}") and screen.contains("removed = 1  {removed}")
+    expect screen.contains("blue removed = 0  {blue}")
+  }
+}
+
+test "a challenge with a table keeps its own points and undo history" {
+  var state = week2()
+  expect type_keys(edit state, " ").text().contains("all    n 6")
+  expect type_keys(edit state, "nu").text().contains("nothing to undo")
+  expect type_keys(edit state, "n").text().contains("3/4 Anything") and state.data().is_empty()
+  expect type_keys(edit state, " n").text().contains("Free play") and state.data() == at([(50, 50)])
+  expect type_keys(edit state, "eq").text().contains("Unsaved: 1/4 Topple it")
+  _ = type_keys(edit state, "\rn")
+  expect state.data() == line_points + at([(50, 50)])
+  _ = type_keys(edit state, "u")
+  expect state.data() == line_points and quits_after("q", state)
+}
+
+test "q asks only if some plot is neither empty, its start nor its last saved design" {
+  // Erasing a point and placing it again changes the order, but not the points.
+  expect quits_after(
+    each("q", "nx q", "ndq", "n Cq", "n]]]]]X{to_stray}xq", "n{to_stray}xenq"),
+    week2(),
+  )
+  expect not quits_after(each(" q", " nq", "nxq", "ndlq", "nx2 q", "p nq", " ndq"), week2())
+
+  // A save on one plot doesn't stand for another, even if their points are the same.
+  expect not quits_after("n{to_stray}xnhhhhhhhhhhhhkkkkkk llk llk llk llk eq", week2())
+}
+
+test "the question lists the unsaved plots if one of them is out of sight" {
+  expect not week2_after(" q").contains("Unsaved")
+  screen = week2_after(" nn q")
+  expect screen.contains("Unsaved: 1/4 Topple it") and screen.contains("Unsaved: 4/4 Free play")
+  expect screen.count("Unsaved") == 2
 }
