@@ -13,6 +13,7 @@ import ./tilt
 const free_play = Challenge { title: "Free play", brief: "Draw whatever you like." }
 
 const nothing_in_reach = "There's no point under the brush."
+const only_locked = "Those points are locked."
 
 // Which line the shading is about.
 pub type Shading = off | overall | group
@@ -127,11 +128,25 @@ pub fn App.toggle_spray(edit self) {
 
 pub fn App.stop_spraying(edit self) { @is_spraying = false }
 
+fn App.is_in_reach(self, selection: Selection, point: Point) -> Bool {
+  match selection {
+    :nearest | :under_brush => @brush.covers(@cursor, point)
+    :group => point.group == @group
+    :everything => true
+  }
+}
+
+fn App.finds_only_locked(self, selection: Selection) -> Bool {
+  found = @data().filter(point => @is_in_reach(selection, point))
+  not found.is_empty() and found.all(point => point.is_locked)
+}
+
 pub fn App.erase_nearest(edit self) {
   proved require @held is none
 
   match @brush.nearest(@cursor, @data()) {
     some(at) => @plot().history.set(@data()[..at] + @data()[at + 1..])
+    none if @finds_only_locked(:nearest) => @notice = only_locked
     none => @notice = nothing_in_reach
   }
 }
@@ -139,7 +154,8 @@ pub fn App.erase_nearest(edit self) {
 pub fn App.erase_under_brush(edit self) {
   proved require @held is none
 
-  @plot().history.set(@data().filter(point => not @brush.covers(@cursor, point)))
+  if @finds_only_locked(:under_brush) { @notice = only_locked }
+  @plot().history.set(@data().filter(point => point.is_locked or not @brush.covers(@cursor, point)))
 }
 
 pub fn App.clear(edit self) {
@@ -171,16 +187,17 @@ pub fn App.pick_up(edit self, selection: Selection) {
 
   data = @plot().history.current
   nearest = @brush.nearest(@cursor, data)
-  @held = hold.pick_up(data, at => match selection {
-    :nearest => nearest == at
-    :under_brush => @brush.covers(@cursor, data[at])
-    :group => data[at].group == @group
-    :everything => true
+  @held = hold.pick_up(data, at => if selection is :nearest {
+    nearest == at
+  } else {
+    not data[at].is_locked and @is_in_reach(selection, data[at])
   })
 
   if @held is some(held) {
     @cursor = held.pivot
     @is_spraying = false
+  } else if @finds_only_locked(selection) {
+    @notice = only_locked
   } else {
     @notice = match selection {
       :nearest | :under_brush => nothing_in_reach

@@ -28,11 +28,15 @@ pub fn Brush.covers(self, center: Spot, point: Point) -> Bool {
   center.squared_distance(point) <= @radius * @radius
 }
 
-// Returns the position of the nearest point under the brush. Of a stack, that's the newest.
+// Returns the position of the nearest unlocked point under the brush. Of a stack, that's the
+// newest.
 pub fn Brush.nearest(self, center: Spot, data: [Point]) -> Size? {
-  closest = try data.map(point => center.squared_distance(point)).min()
+  closest =
+    try data.filter(point => not point.is_locked).map(point => center.squared_distance(point)).min()
   data.find_last_where(
-    point => center.squared_distance(point) == closest and @covers(center, point)
+    point => not point.is_locked
+      and center.squared_distance(point) == closest
+      and @covers(center, point)
   )
 }
 

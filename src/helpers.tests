@@ -7,6 +7,10 @@ pub fn at(pairs: [(Coordinate, Coordinate)], group: Group = :blue) -> List<Point
   pairs.map(((x, y)) => Point { x, y, group })
 }
 
+pub fn locked(data: [Point]) -> List<Point> {
+  data.map(point => Point { ..point, is_locked: true })
+}
+
 type Dozen = List<Point> where it.size <= 12
 
 // What a student has on the screen.
@@ -53,7 +57,7 @@ pub const stray_points = at([(90, 10)], :orange)
 
 pub const week2_text = """
   title: Topple it
-  start: line.csv
+  locked: line.csv
   goal: added = 1
   goal: slope < 0
 

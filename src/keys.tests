@@ -1,9 +1,18 @@
 // These tests press keys, and compare the points with a plain model of NOTES.md's rules.
 import random
+import ./challenge { Challenge }
 import ./points { Group, Point, Spot }
 import ./textbook
 
+// A plot that's out of sight.
+type Parked { versions: List<List<Point>>, at: Size }
+
 type Model {
+  // Each challenge's starting points, and then free play's.
+  starts: List<List<Point>>,
+  number: Int = 0,
+  // By the challenge's number, or under none for the plot that's shared.
+  parked: Map<Int?, Parked> = Map(),
   // Each version of the points that undo and redo can reach.
   versions: List<List<Point>> = [[]],
   at: Size = 0,
@@ -29,6 +38,18 @@ fn Model.go_to(edit self, version: Int) {
   @shown = @versions[@at]
 }
 
+fn Model.plot_name(self) -> Int? {
+  if @starts[@number].is_empty() { none } else { @number }
+}
+
+fn Model.change_challenge(edit self, step: Int) {
+  @parked[@plot_name()] = Parked { versions: @versions, at: @at }
+  @number = (@number + step + @starts.size) % @starts.size
+  plot = @parked.swap_remove(@plot_name()) else Parked { versions: [@starts[@number]], at: 0 }
+  @versions = plot.versions
+  @go_to(plot.at)
+}
+
 fn Model.distance(self, point: Point) -> Int {
   (point.x - @cursor.x).pow(2) + (point.y - @cursor.y).pow(2)
 }
@@ -40,7 +61,7 @@ fn Model.nearest(self) -> Size? {
   for at, point in @shown {
     is_nearer =
       best is none or (best is some(other) and @distance(point) <= @distance(@shown[other]))
-    if is_nearer and @is_under_brush(point) { best = at }
+    if is_nearer and not point.is_locked and @is_under_brush(point) { best = at }
   }
 
   best
@@ -55,6 +76,10 @@ fn Model.scatter(edit self, count: Int, actual: [Point]) {
 }
 
 fn Model.pick_up(edit self, take chosen: List<Bool>) {
+  for at, point in @shown {
+    if point.is_locked { chosen[at] = false }
+  }
+
   held = @where_chosen(chosen)
   (x, y) = textbook.mean(held) else return
   @cursor = Spot { x: textbook.nearest(x, 1), y: textbook.nearest(y, 1) }
@@ -107,8 +132,10 @@ fn Model.press_to_draw(edit self, key: Char, actual: [Point]) {
     }
     '\x1b' => @is_spraying = false
     'x' => @commit(@where_chosen(List.filled_by(@shown.size, at => nearest != at)))
-    'X' => @commit(@shown.filter(point => not @is_under_brush(point)))
-    'C' => @commit([])
+    'X' => @commit(@shown.filter(point => point.is_locked or not @is_under_brush(point)))
+    'C' => @commit(@starts[@number])
+    'n' => @change_challenge(1)
+    'p' => @change_challenge(-1)
     'u' => @go_to(@at - 1)
     'U' => @go_to(@at + 1)
     'd' | '\r' => @pick_up(List.filled_by(@shown.size, at => nearest == at))
@@ -119,8 +146,11 @@ fn Model.press_to_draw(edit self, key: Char, actual: [Point]) {
   }
 }
 
-fn check_keys(typed: [Char], seed: Int) {
-  var state = App.new([], seed), model = Model {}
+fn check_keys(typed: [Char], seed: Int, starts: [List<Point>] = []) {
+  var state = App.new(starts.map(start => Challenge { title: "T", start }), seed)
+  var model = Model { starts: starts + [[]] }
+  model.versions = [model.starts[0]]
+  model.go_to(0)
   for char in typed {
     key: Key = match char {
       '\r' => :enter
@@ -141,14 +171,49 @@ fn check_keys(typed: [Char], seed: Int) {
 const alphabet = "hjklHJKL1234[] cs\x1bxXCuUdbga\rvmnp".char_list()
 
 // The keys come from a seed, because generated lists are too short to reach an edge.
-test "the keys do what a plain model does" (seed: Int) {
+fn keys_from(seed: Int) -> List<Char> {
   var rng = random.new(seed), typed = List<Char>()
   for _ in 0..80 {
     key = alphabet[rng.below(alphabet.size)]
     typed.grow_by(if key is 'h' | 'j' | 'k' | 'l' { 1 + rng.below(8) } else { 1 }, key)
   }
 
-  check_keys(typed, seed)
+  typed
+}
+
+test "the keys do what a plain model does" (seed: Int) { check_keys(keys_from(seed), seed) }
+
+// These are around the cursor, so that the keys find them.
+fn near_middle(start: [Point]) -> List<Point> {
+  start.map(point => Point { ..point, x: 40 + point.x / 5, y: 40 + point.y / 5 })
+}
+
+test "with tables too, the keys do what a plain model does" (
+  seed: Int,
+  first: List<Point>,
+  others: [List<Point>; 2],
+) {
+  check_keys(keys_from(seed), seed, [near_middle(first), others[0], [], near_middle(others[1])])
+}
+
+// This has the keys that the model leaves out.
+test "no keys change a locked point, or a plot that's out of sight" (
+  seed: Int,
+  start: List<Point>,
+) {
+  starts = [near_middle(start), [], near_middle(start)]
+  var state = App.new(starts.map(one => Challenge { title: "T", start: one }), seed)
+  var rng = random.new(seed)
+  all_keys = "hjklHJKL1234[] csxXCuUdbgarRwWtT*np".char_list()
+  for _ in 0..200 {
+    (before, shown) = (copy state.plots, state.plot_index())
+    key = all_keys[rng.below(all_keys.size)]
+    _ = press(edit state, :char(key), :plain)
+    expect state.data().filter(p => p.is_locked) == state.challenge().start.filter(p => p.is_locked)
+    for index, plot in before {
+      if index != shown or key is 'n' | 'p' { expect state.plots[index] == plot }
+    }
+  }
 }
 
 test "a key with Ctrl or Alt does nothing" {

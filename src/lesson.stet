@@ -6,7 +6,7 @@ import ./points { Group, Point }
 const built_in_text: [u8] = embed "challenges.txt"
 
 pub table Problem | message: LogLine {
-  unknown_line    | "expected a line that starts with title:, brief:, goal: or start:"
+  unknown_line    | "expected a line that starts with title:, brief:, goal:, start: or locked:"
   no_title        | "a challenge has to start with a title"
   no_goals        | "this challenge has no goals"
   no_table_name   | "expected the name of a table"
@@ -76,9 +76,9 @@ fn add_line<E>(
   match key {
     "brief" => current.brief = "{current.brief} {value}".trim()
     "goal" => current.goals.push(parse_goal(value.words().list()))
-    "start" => {
+    "start" | "locked" => {
       if value.is_empty() { fail Problem.no_table_name }
-      current.start += read_table(value)
+      current.start += read_table(value).map(point => Point { ..point, is_locked: key == "locked" })
     }
     else => fail Problem.unknown_line
   }

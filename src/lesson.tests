@@ -1,4 +1,4 @@
-import ./helpers { at }
+import ./helpers { at, locked }
 import ./points { Point }
 
 test "a teacher's file is read, even one from Notepad" {
@@ -67,6 +67,7 @@ test "a mistake is reported with its line" {
     ("title:", Problem.no_title),
     ("title: Empty", Problem.no_goals),
     ("start:", Problem.no_table_name),
+    ("locked:", Problem.no_table_name),
     ("goal:", Problem.bad_measure),
     ("goal: each", Problem.bad_measure),
     ("goal: red r > 0", Problem.bad_measure),
@@ -87,9 +88,10 @@ test "a file has to start with a title" {
 }
 
 test "a challenge starts from the points of its own tables, in the order listed" {
-  text = "title: A\nstart: 2\ngoal: n > 1\nstart: 1\nstart: 2\ntitle: B\ngoal: n > 1"
+  text = "title: A\nstart: 2\ngoal: n > 1\nlocked: 1\nstart: 2\ntitle: B\ngoal: n > 1"
   challenges = parse_with_tables(text, name => at([(if name == "1" { 1 } else { 2 }, 0)]))
-  expect challenges.map(one => one.start) == [at([(2, 0), (1, 0), (2, 0)]), []]
+  expect challenges.map(one => one.start)
+    == [at([(2, 0)]) + locked(at([(1, 0)])) + at([(2, 0)]), []]
 }
 
 test "no built-in challenge is met by an empty plot" {

@@ -8,7 +8,8 @@ pub type Group = blue | orange | green | pink
 // A place on the plot. Any number of points can share one.
 pub data Spot { x: Coordinate, y: Coordinate }
 
-pub data Point { x: Coordinate, y: Coordinate, group: Group }
+// Only a teacher's table makes a locked point, which the student can't change.
+pub data Point { x: Coordinate, y: Coordinate, group: Group, is_locked: Bool = false }
 
 pub fn Spot.point_in(self, group: Group) -> Point { Point { x: @x, y: @y, group } }
 

@@ -1,9 +1,10 @@
 import ./designs
 import ./helpers { at }
 
+// A table doesn't say which points were locked.
 test "a saved table is read as the points that it was saved from" (data: List<Point>) {
   if data.is_empty() { return }
-  expect parse(designs.to_table(data)) == data
+  expect parse(designs.to_table(data)) == data.map(point => Point { ..point, is_locked: false })
 }
 
 test "a spreadsheet's table is read, and its points are blue if it has no groups" {

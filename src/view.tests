@@ -2,7 +2,7 @@
 import system { FakeDisk }
 import extra/tui { Frame }
 import ./challenge
-import ./helpers { at, line_csv, line_points, stray_points, week2 }
+import ./helpers { at, line_csv, line_points, locked, stray_points, week2 }
 import ./lesson
 import ./points { Point }
 
@@ -569,9 +569,9 @@ test "a challenge with a table keeps its own points and undo history" {
   expect type_keys(edit state, " n").text().contains("Free play") and state.data() == at([(50, 50)])
   expect type_keys(edit state, "eq").text().contains("Unsaved: 1/4 Topple it")
   _ = type_keys(edit state, "\rn")
-  expect state.data() == line_points + at([(50, 50)])
+  expect state.data() == locked(line_points) + at([(50, 50)])
   _ = type_keys(edit state, "u")
-  expect state.data() == line_points and quits_after("q", state)
+  expect state.data() == locked(line_points) and quits_after("q", state)
 }
 
 test "q asks only if some plot is neither empty, its start nor its last saved design" {
@@ -591,4 +591,42 @@ test "the question lists the unsaved plots if one of them is out of sight" {
   screen = week2_after(" nn q")
   expect screen.contains("Unsaved: 1/4 Topple it") and screen.contains("Unsaved: 4/4 Free play")
   expect screen.count("Unsaved") == 2
+}
+
+test "a key that finds only locked points changes nothing, and says so" {
+  var state = week2()
+  expect type_keys(edit state, each("x", "X", "d", "\r", "b", "g", "a"))
+    .text()
+    .contains("points are locked")
+  expect state.data() == locked(line_points) and state.held is none
+  expect type_keys(edit state, "u").text().contains("nothing to undo")
+}
+
+test "a key that finds no point at all, or an unlocked one, doesn't speak of locks" {
+  expect not week2_after(each(to_stray, " ") + each("x", "X", "d", "b")).contains("are locked")
+  expect week2_after("2g").contains("There are no orange points")
+}
+
+test "erasing and picking up pass over locked points" {
+  var state = week2()
+  expect type_keys(edit state, " ").text().contains("✓ added = 1  1")
+  _ = type_keys(edit state, "al\r")
+  expect state.data() == locked(line_points) + at([(55, 50)])
+  _ = type_keys(edit state, "hx")
+  expect state.data() == locked(line_points)
+  expect not type_keys(edit state, "uuu").text().contains("nothing to undo")
+  expect type_keys(edit state, "u").text().contains("nothing to undo")
+  expect state.data() == locked(line_points)
+}
+
+test "one point topples a locked line, and the table holds them all" {
+  var state = week2()
+  opened = type_keys(edit state, "").text()
+  expect opened.contains("all    n 5") and opened.contains("slope +0.500  r +1.000")
+  expect opened.contains("✗ added = 1  0")
+  toppled = type_keys(edit state, "2* ").text()
+  expect toppled.contains("slope -0.514  r -0.583") and toppled.contains("Solved!")
+  _ = type_keys(edit state, "e")
+  expect Fs.files["designs/1-topple-it-1.csv"] == line_csv + "1,100,orange\n"
+  expect quits_after("q", state)
 }
