@@ -141,7 +141,10 @@ fn Cell.show_cursor(edit self) {
 }
 
 fn pile_glyph(pile: Pile) -> Text {
-  if pile.count == 1 and pile.group is some(group) { return look.mark(group) }
+  if pile.count == 1 and pile.group is some(group) {
+    return if pile.locked == 1 { look.locked_mark(group) } else { look.mark(group) }
+  }
+
   if pile.count <= 9 { "{pile.count}" } else { "#" }
 }
 

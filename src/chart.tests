@@ -1,6 +1,6 @@
 // These tests read the plot's glyphs and colors, and compare them with the textbook's numbers.
 import ./grid
-import ./helpers { Scene, at, four_slopes }
+import ./helpers { Dozen, Scene, at, four_slopes }
 import ./textbook { Fraction }
 
 // The standard screen's plot, a very coarse one, an uneven one, and the finest.
@@ -193,13 +193,15 @@ fn mark_color(cell: Cell) -> Color? {
   if cell.style.bold { cell.style.color } else { none }
 }
 
-fn check_marks(scene: Scene, area: Grid) {
-  (cells, screen) = (plotted(scene.app(), area), drawn(scene.app(), area))
+fn check_marks(scene: Scene, area: Grid, start: [Point] = []) {
+  state = if start.is_empty() { scene.app() } else { scene.app_from(start) }
+  (cells, screen) = (plotted(state, area), drawn(state, area))
+  data = start + scene.data.map(point => Point { ..point, is_locked: false })
 
   // A later mean covers an earlier one.
   var means = Map<Int, Color>(), x_marks = Map<Int, Color>(), y_marks = Map<Int, Color>()
   for group in owners {
-    (x, y) = textbook.mean(owned_by(group, scene.data)) else continue
+    (x, y) = textbook.mean(owned_by(group, data)) else continue
     place = place_of(textbook.nearest(x, 1), textbook.nearest(y, 1), area)
     means[place] = color_for(group)
     x_marks[place % area.columns] = color_for(group)
@@ -209,11 +211,11 @@ fn check_marks(scene: Scene, area: Grid) {
   for place, cell in cells {
     is_cursor = place == place_of(scene.cursor.x, scene.cursor.y, area)
     expect cell.style.reverse == is_cursor
-    here = scene.data.filter(point => place_of(point.x, point.y, area) == place)
+    here = data.filter(point => place_of(point.x, point.y, area) == place)
     if here.first() is some(first) {
       count = if here.size >= 10 { "#" } else { "{here.size}" }
-      expect cell.glyph
-        == if here.size == 1 { ["●", "▲", "■", "◆"][Int(first.group)] } else { count }
+      marks = if first.is_locked { ["○", "△", "□", "◇"] } else { ["●", "▲", "■", "◆"] }
+      expect cell.glyph == if here.size == 1 { marks[Int(first.group)] } else { count }
       is_mixed = here.any(point => point.group != first.group)
       expect is_cursor or cell.style.color == color_for(if is_mixed { none } else { first.group })
     } else if cell.glyph != "★" {
@@ -234,6 +236,13 @@ fn check_marks(scene: Scene, area: Grid) {
 
 test "each point and each mean is in its cell, in its color" (scene: Scene) {
   check_marks(scene, each(standard, Grid { columns: 5, rows: 3 }))
+}
+
+test "a lone locked point is hollow, and counts in its cell and the means" (
+  scene: Scene,
+  start: Dozen,
+) {
+  check_marks(scene, each(standard, Grid { columns: 5, rows: 3 }), start)
 }
 
 test "a pile is counted up to nine, and is white if it's mixed" {

@@ -9,7 +9,7 @@ pub type Columns = Int where 2 <= it <= 201
 pub data Grid { columns: Columns, rows: Rows }
 
 // The points in one cell. `group` is none if the cell is empty, or if its points' groups differ.
-pub data Pile { count: Size = 0, group: Group? = none }
+pub data Pile { count: Size = 0, locked: Size = 0, group: Group? = none }
 
 // Returns the largest grid that fits and looks square, so that a cloud keeps its shape as it turns.
 pub fn fitting(columns: Int, rows: Int) -> Grid? {
@@ -69,6 +69,7 @@ pub fn Grid.piles(self, data: [Point]) -> List<Pile> {
     is_one_group = pile.count == 0 or pile.group == point.group
     piles[cell] = Pile {
       count: pile.count + 1,
+      locked: pile.locked + if point.is_locked { 1 } else { 0 },
       group: if is_one_group { point.group } else { none },
     }
   }

@@ -43,6 +43,7 @@ pub fn show() {
       ])
       section("On the plot", [
         ("● ▲ ■ ◆", "one point"),
+        ("○ △ □ ◇", "one locked point"),
         ("2-9 #", "that many, or ten and more"),
         ("⠔⠊ ✚ ╋", "a fitted line and its mean"),
         ("white", "all groups, or a mixed cell"),

@@ -11,7 +11,7 @@ pub fn locked(data: [Point]) -> List<Point> {
   data.map(point => Point { ..point, is_locked: true })
 }
 
-type Dozen = List<Point> where it.size <= 12
+pub type Dozen = List<Point> where it.size <= 12
 
 // What a student has on the screen.
 pub data Scene {
@@ -21,7 +21,7 @@ pub data Scene {
   shading: Shading = :off,
 }
 
-// Places the points one by one, as a student would.
+// Places the points one by one, as a student would, so none of them is locked.
 pub fn Scene.app(self, challenges: [Challenge] = []) -> App {
   var state = App.new(challenges, seed: 1)
   for point in @data {
@@ -35,6 +35,9 @@ pub fn Scene.app(self, challenges: [Challenge] = []) -> App {
   while state.shading != @shading { state.next_shading() }
   state
 }
+
+// Places the points on a challenge's own plot, after its starting points.
+pub fn Scene.app_from(self, start: [Point]) -> App { @app([Challenge { title: "T", start }]) }
 
 // Returns the points whose line the shading should be about.
 pub fn Scene.shaded(self) -> List<Point> {

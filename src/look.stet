@@ -10,6 +10,13 @@ pub table mark(group: Group) -> Str {
   :pink   => "◆"
 }
 
+pub table locked_mark(group: Group) -> Str {
+  :blue   => "○"
+  :orange => "△"
+  :green  => "□"
+  :pink   => "◇"
+}
+
 pub table color(group: Group) -> Color {
   :blue   => :numbered(39)
   :orange => :numbered(208)

@@ -134,7 +134,8 @@ fn status_line(state: App, area: Grid) -> List<Run> {
 
   cursor = state.cursor
   cell = area.cell_of(cursor.x, cursor.y)
-  count = state.data().count(point => area.cell_of(point.x, point.y) == cell)
+  here = state.data().filter(point => area.cell_of(point.x, point.y) == cell)
+  (count, locked) = (here.size, here.count(point => point.is_locked))
   var runs: List<Run> = [
     look.label(state.group),
     Run { text: "  ({cursor.x}, {cursor.y})", style: look.strong },
@@ -144,6 +145,8 @@ fn status_line(state: App, area: Grid) -> List<Run> {
   if count > 0 {
     runs.push(Run { text: "  {count.with_noun("point", "points")} in this cell" })
   }
+
+  if locked > 0 { runs.push(Run { text: ", {locked.with_commas()} locked" }) }
 
   runs
 }

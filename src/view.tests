@@ -630,3 +630,14 @@ test "one point topples a locked line, and the table holds them all" {
   expect Fs.files["designs/1-topple-it-1.csv"] == line_csv + "1,100,orange\n"
   expect quits_after("q", state)
 }
+
+test "the status line says how many of the cell's points are locked" {
+  expect week2_after("").contains("1 point in this cell, 1 locked")
+  expect week2_after(" ").contains("2 points in this cell, 1 locked")
+  expect week2_after(each("l ", "n")).lines()[22].ends_with("1 point in this cell")
+}
+
+test "a locked point has a mark that the help explains" {
+  expect glyph_at(week2_after(""), 30, 40) == '○' and glyph_at(week2_after("n"), 30, 40) == '●'
+  expect week2_after("?").contains("○ △ □ ◇ one locked point")
+}
