@@ -22,15 +22,16 @@ const paper: Color = :numbered(233)
 const ink: Color = :numbered(231)
 const brush_ink: Color = :numbered(246)
 const faint_ink: Color = :numbered(239)
+const start_ink: Color = :numbered(244)
 
 type Cell { glyph: Text = " ", style: Style = Style { background: paper } }
 
 // What's drawn for a group, or for all of the points. The line runs from x = `left` to `right`.
 type Fit { color: Color, mean: Spot, trend: Line?, left: Int, right: Int }
 
-fn Cell.draw(edit self, glyph: Str, color: Color, bold: Bool = false) {
+fn Cell.draw(edit self, glyph: Str, color: Color, bold: Bool = false, dim: Bool = false) {
   @glyph = glyph
-  @style = Style { background: @style.background, color, bold }
+  @style = Style { background: @style.background, color, bold, dim }
 }
 
 fn ink_of(group: Group?) -> Color {
@@ -48,6 +49,7 @@ pub fn draw(edit frame: Frame, area: Grid, state: App) {
   }
 
   if state.held is none { draw_brush(edit cells, area, state) }
+  draw_start_line(edit cells, area, state.challenge().start)
   fits = fits_of(state.data())
   draw_fits(edit cells, area, fits)
   if state.starred_spot() is some(spot) {
@@ -83,6 +85,18 @@ fn draw_brush(edit cells: [Cell], area: Grid, state: App) {
   for degrees in 0..360 by 15 {
     spot = state.cursor.plus(edge.turned(F64(degrees).to_radians())) else continue
     cells[area.cell_of(spot.x, spot.y)].draw("·", brush_ink)
+  }
+}
+
+// It's dim as well as gray, so that it's faint on a terminal with no colors too.
+fn draw_start_line(edit cells: [Cell], area: Grid, start: [Point]) {
+  trend = line.fitted(stats.sums(start)) else return
+  for at, dots in trend.dots(
+    area,
+    F64(-line_overhang),
+    F64(points.max_coordinate + line_overhang),
+  ) {
+    if dots != 0 { cells[at].draw(line.braille(dots), start_ink, dim: true) }
   }
 }
 

@@ -145,11 +145,18 @@ fn dots_in(cell: Cell) -> Int {
   if glyph is '⠁'..='⣿' { Int(glyph) - 0x2800 } else { 0 }
 }
 
-fn check_lines(data: [Point], area: Grid) {
-  cells = plotted(Scene { data }.app(), area)
-  lines = trends(data)
+const start_gray: Color = :numbered(244)
+
+fn check_lines(data: [Point], area: Grid, start: [Point] = []) {
+  cells = plotted(
+    if start.is_empty() { Scene { data }.app() } else { Scene { data }.app_from(start) },
+    area,
+  )
+  overall = trends(start).filter(trend => trend.color == color_for(none))
+  lines = trends(start + data) + overall.map(trend => Trend { ..trend, color: start_gray })
   half_dot = 12.5 / F64(area.rows - 1)
   for place, cell in cells {
+    expect cell.style.dim == (cell.style.color == start_gray)
     for bit, (x, y) in dot_middles(place, area) {
       // Each dot is on the line that has its color. The cursor hides the color of its cell.
       if (dots_in(cell) >> bit) & 1 == 1 {
@@ -166,7 +173,9 @@ fn check_lines(data: [Point], area: Grid) {
         if is_in_range and trend.crosses(x, y, 0.49 * half_dot) {
           is_covered = cell.style.bold
             or cell.style.reverse
-            or (dots_in(cell) != 0 and cell.style.color != trend.color)
+            or (dots_in(cell) != 0
+              and cell.style.color != trend.color
+              and cell.style.color != start_gray)
           expect is_covered or (dots_in(cell) >> bit) & 1 == 1
         }
       }
@@ -176,6 +185,13 @@ fn check_lines(data: [Point], area: Grid) {
 
 test "each line is drawn where the textbook's runs, and nowhere else" (scene: Scene) {
   check_lines(scene.data, standard)
+}
+
+test "the starting points' line stays, faintly, under the current ones" (
+  scene: Scene,
+  start: Dozen,
+) {
+  check_lines(scene.data, standard, start)
 }
 
 test "steep and gentle lines are right on a plot of any size" {

@@ -15,7 +15,7 @@ pub fn show() {
         ("c v", "stamp a cloud, vary its shape"),
         ("[ ]", "smaller or larger brush"),
         ("x X", "erase one, or a brushful"),
-        ("C", "clear, or go back to the start"),
+        ("C", "clear, or back to the start"),
         ("u U", "undo, redo"),
       ])
       section("Explore", [
@@ -46,6 +46,7 @@ pub fn show() {
         ("○ △ □ ◇", "one locked point"),
         ("2-9 #", "that many, or ten and more"),
         ("⠔⠊ ✚ ╋", "a fitted line and its mean"),
+        ("faint", "the starting points' line"),
         ("white", "all groups, or a mixed cell"),
         ("★", "a point here tilts it most"),
       ])

@@ -17,6 +17,10 @@ pub fn show(state: App) {
   ui.scroll("sidebar", takes_focus: false, () => {
     challenge_card(state)
     summary(Run { text: "─ all", style: look.strong }, stats.sums(state.data()))
+    if state.challenge().has_table() {
+      summary(caption("─ start"), stats.sums(state.challenge().start))
+    }
+
     for group in Group.all {
       totals = stats.sums(points.members(state.data(), group))
       if totals.count > 0 { summary(look.label(group), totals) }

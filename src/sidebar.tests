@@ -1,6 +1,6 @@
 // These tests read the sidebar's text, and compare it with the textbook's numbers.
 import ./challenge { Challenge, Measure, Relation }
-import ./helpers { Scene, at, four_slopes }
+import ./helpers { Dozen, Scene, at, four_slopes }
 import ./textbook
 
 // The screen is large enough that nothing wraps or scrolls.
@@ -43,6 +43,16 @@ fn check_numbers(scene: Scene) {
 }
 
 test "every number in the sidebar is the textbook's" (scene: Scene) { check_numbers(scene) }
+
+test "a challenge's own plot has the textbook's numbers for now and for the start" (
+  scene: Scene,
+  first: Point,
+  rest: Dozen,
+) {
+  start = [first] + rest
+  expect lines_for(scene.app_from(start))[2..6]
+    == expected_summary("─ all", start + scene.data) + expected_summary("─ start", start)
+}
 
 test "the legend is about the line that's shaded" {
   check_numbers(Scene { data: four_slopes, group: each(Group.all), shading: each(app.Shading.all) })

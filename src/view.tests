@@ -626,6 +626,8 @@ test "one point topples a locked line, and the table holds them all" {
   expect opened.contains("✗ added = 1  0")
   toppled = type_keys(edit state, "2* ").text()
   expect toppled.contains("slope -0.514  r -0.583") and toppled.contains("Solved!")
+  expect toppled.contains("─ start  n 5") and toppled.count("slope +0.500  r +1.000") == 2
+  expect glyph_at(toppled, 0, 25) is '⠁'..='⣿' and glyph_at(toppled, 100, 75) is '⠁'..='⣿'
   _ = type_keys(edit state, "e")
   expect Fs.files["designs/1-topple-it-1.csv"] == line_csv + "1,100,orange\n"
   expect quits_after("q", state)
@@ -640,4 +642,20 @@ test "the status line says how many of the cell's points are locked" {
 test "a locked point has a mark that the help explains" {
   expect glyph_at(week2_after(""), 30, 40) == '○' and glyph_at(week2_after("n"), 30, 40) == '●'
   expect week2_after("?").contains("○ △ □ ◇ one locked point")
+}
+
+test "starting points with no slope have no line, and say so" {
+  start = at([(10, 20), (10, 20), (10, 30)])
+  var state = App.new([challenge.Challenge { title: "Sheet", start }], seed: 1)
+  screen = type_keys(edit state, "").text()
+  expect glyph_at(screen, 10, 20) == '2' and glyph_at(screen, 10, 30) == '●'
+
+  // That's for all of the points, the start and the blue ones.
+  expect screen.count("slope undefined  r undefined") == 3
+  expect not screen.char_list().any(glyph => glyph is '⠁'..='⣿')
+}
+
+test "the shared plot shows no start, and the help explains the faint line" {
+  expect not week2_after("nn").contains("start")
+  expect week2_after("?").contains("faint   the starting points' line")
 }
