@@ -20,6 +20,7 @@ Press `?` for all of the keys and marks.
 | then arrows, `r R`, `w W`, `t T` | Drag, turn, and stretch across or up. Enter puts them down, and Esc puts them back |
 | `m`, `*` | Shade where one more point would raise (red) or lower (blue) the slope, and go to the strongest spot |
 | `x`, `u`, `U` | Erase, undo, redo |
+| `C` | Clear the plot, or bring back a challenge's starting points |
 | `n`, `p` | Go to the next or previous challenge. The last is free play |
 | `e` | Save a design that meets the challenge |
 | `q` | Quit |
@@ -45,6 +46,48 @@ Then run:
     tmp/main --challenges week1.txt --out class/ann
 
 A goal measures `n`, `groups`, `mean-x`, `mean-y`, `slope` or `r`. It's about all of the points, unless it starts with `each`, `blue`, `orange`, `green` or `pink`. It ends with `undefined`, or with one of `< <= = >= >` and a number of up to six decimal places. src/challenges.txt has the built-in ones.
+
+## Starting from your own data
+Make a folder week2. In it, put line.csv:
+
+    x,y,group
+    30,40,blue
+    40,45,blue
+    50,50,blue
+    60,55,blue
+    70,60,blue
+
+and stray.csv:
+
+    x,y,group
+    90,10,orange
+
+and lesson.txt:
+
+    title: Topple it
+    locked: line.csv
+    goal: added = 1
+    goal: slope < 0
+
+    title: Find the stray
+    start: line.csv
+    start: stray.csv
+    goal: added = 0
+    goal: removed = 1
+    goal: blue removed = 0
+    goal: r = 1
+
+Then run:
+
+    tmp/main --challenges week2/lesson.txt
+
+Type `2*` and then Space to solve the first, and `e` to save it. For the second, press `n`, go to (90, 10) and press `x`.
+
+A challenge may have any number of `start:` lines, whose points the student may change, and `locked:` lines, whose points they can't. Each names a table, relative to the folder of the file of challenges. Together these are its starting points, in the order listed. You can draw a table in free play, or save one from a spreadsheet as CSV. With the heading `x,y`, every point is blue. A table that can't be read exactly stops the program, with its name and the bad line's number.
+
+Such a challenge has its own plot and undo history. A lone locked point is hollow, as in `○`. The sidebar gives the starting points' numbers under `start`, and their line stays on the plot, faintly.
+
+Its goals can also measure `added`, the points on the plot that have no match among the starting points, and `removed`, the starting points that have no match on the plot. Points match by position and color, one for one, so a moved point is one of each. A color may come in front of these, but `each` may not.
 
 ## What's proved
 - **Every point counts** once in the totals behind the statistics, and once in the count for its cell. Which cell a spot falls in, how its count is drawn, and the count in the status line are only tested.

@@ -3,14 +3,18 @@
 import csv
 import fcntl
 import os
+import re
 import select
 import struct
 import subprocess
 import tempfile
 import termios
+import textwrap
+from collections import Counter
 from fractions import Fraction
 
 PROGRAM = os.path.abspath(os.environ["PROGRAM"])
+README = os.path.join(os.path.dirname(os.path.abspath(__file__)), "..", "README.md")
 
 
 def play(keys, *arguments):
@@ -70,7 +74,50 @@ def check_crowded_plot():
     assert len(rows) == 15000 and slope(rows) < 0
 
 
+def read(path):
+    with open(path, encoding="utf-8", newline="") as file:
+        return file.read()
+
+
+def write(path, text):
+    with open(path, "w") as file:
+        file.write(text)
+
+
+def check_readme_example():
+    os.mkdir("week2")
+    for name in ["line.csv", "stray.csv", "lesson.txt"]:
+        block = re.search(re.escape(name) + r":\n\n((?:    .*\n|\n)+)", read(README))[1]
+        write(f"week2/{name}", textwrap.dedent(block).strip() + "\n")
+    play("2* en" + "l" * 18 + "j" * 18 + "xeq", "--challenges", "week2/lesson.txt")
+    assert read("designs/1-topple-it-1.csv") == read("week2/line.csv") + "1,100,orange\n"
+    assert read("designs/2-find-the-stray-1.csv") == read("week2/line.csv")
+
+
+def check_large_start():
+    play("p" + "".join(group + "c" * 175 + "lk" for group in "1234") + "eq")
+    start = table("designs/free-play-1.csv")
+    assert len(start) == 10500
+
+    # The table is outside the lesson's folder.
+    os.mkdir("week3")
+    heading = "start: ../designs/free-play-1.csv\n"
+    write("week3/same.txt", f"title: Same\n{heading}goal: added = 0\ngoal: removed = 0\n")
+    play("eq", "--challenges", "week3/same.txt")
+    assert read("designs/1-same-1.csv") == read("designs/free-play-1.csv")
+
+    # The design is saved only if the program counts what's worked out here.
+    moved = [(x + 5 * (group == "blue"), y, group) for x, y, group in start]
+    added = sum((Counter(moved) - Counter(start)).values())
+    goals = f"goal: added = {added}\ngoal: blue removed = {added}\ngoal: pink added = 0\n"
+    write("week3/moved.txt", f"title: Moved\n{heading}{goals}")
+    play("g" + "lh" * 100 + "l\req", "--challenges", "week3/moved.txt")
+    assert table("designs/1-moved-1.csv") == moved
+
+
 with tempfile.TemporaryDirectory() as folder:
     os.chdir(folder)
     check_paradox()
     check_crowded_plot()
+    check_readme_example()
+    check_large_start()
