@@ -61,6 +61,22 @@ spec fn one_if_used(data: [Point], group: Group) -> Int {
   if any point in data { point.group == group } { 1 } else { 0 }
 }
 
+pub proof fn changes_are_judged_exactly(
+  data: [Point],
+  start: [Point],
+  relation: Relation,
+  target: Target,
+) {
+  spec condition = Condition.compared(relation, target)
+  claim condition.accepts(Measure.added.value_for(data, start))
+    == compares(changes.surplus(data, start) * 1_000_000, relation, target.units)
+  claim condition.accepts(Measure.removed.value_for(data, start))
+    == compares(changes.surplus(start, data) * 1_000_000, relation, target.units)
+
+  ratio_is_judged_exactly(changes.unmatched(data, start), 1, relation, target)
+  ratio_is_judged_exactly(changes.unmatched(start, data), 1, relation, target)
+}
+
 // A goal that ends in `undefined` is met by just the data that has no such number.
 pub proof fn undefined_is_judged_exactly(data: [Point], start: [Point], measure: Measure) {
   spec has_one_x = every p in data { p.x == data[0].x }

@@ -61,10 +61,10 @@ fn quit_or_ask(edit state: App) {
 }
 
 spec fn has_nothing_to_lose(state: App, index: Size) -> Bool {
-  data = state.data_of(index)
+  (data, start) = (state.data_of(index), state.challenges[index].start)
   data.size == 0
     or data == state.plots[index].last_saved
-    or changes.are_same(data, state.challenges[index].start)
+    or (changes.surplus(data, start) == 0 and changes.surplus(start, data) == 0)
 }
 
 fn quit_dialog(edit state: App) {
