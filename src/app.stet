@@ -5,7 +5,7 @@ import ./challenge { Challenge }
 import ./changes
 import ./history { History }
 import ./hold { Hold }
-import ./points { Group, Point, Spot }
+import ./points { Group, Point, Spot, locked_in }
 import ./shaping { Reshape }
 import ./stats { Sums }
 import ./tilt
@@ -44,6 +44,9 @@ pub type App {
   rng: Rng,
 }
   claim @plots.size == @challenges.size and @challenge_index < @challenges.size
+  claim @challenges.last() == free_play
+  // Each plot has exactly the locked points that it started with.
+  claim every index, plot in @plots { plot.history.has_locks_of(@challenges[index].start) }
   // Nothing is drawn, erased or undone under points that are in hand, so putting them down or back
   // can't lose any.
   claim if @held is some(held) {
@@ -80,6 +83,9 @@ pub fn App.step_challenge(edit self, step: Int) {
 
 // The points as the student sees them now.
 pub fn App.data(self) -> [Point] {
+  // Whatever was pressed, the challenge's locked points are all there, as its tables gave them.
+  claim locked_in(result) == locked_in(@challenge().start)
+
   if @held is some(held) { held.data } else { @plot().history.current }
 }
 
@@ -145,7 +151,10 @@ pub fn App.erase_nearest(edit self) {
   proved require @held is none
 
   match @brush.nearest(@cursor, @data()) {
-    some(at) => @plot().history.set(@data()[..at] + @data()[at + 1..])
+    some(at) => {
+      prove locked_in(@data()[..at] + @data()[at + 1..]) == locked_in(@data())
+      @plot().history.set(@data()[..at] + @data()[at + 1..])
+    }
     none if @finds_only_locked(:nearest) => @notice = only_locked
     none => @notice = nothing_in_reach
   }
@@ -155,7 +164,9 @@ pub fn App.erase_under_brush(edit self) {
   proved require @held is none
 
   if @finds_only_locked(:under_brush) { @notice = only_locked }
-  @plot().history.set(@data().filter(point => point.is_locked or not @brush.covers(@cursor, point)))
+  kept = @data().filter(point => point.is_locked or not @brush.covers(@cursor, point))
+  prove locked_in(kept) == locked_in(@data())
+  @plot().history.set(kept)
 }
 
 pub fn App.clear(edit self) {
@@ -220,7 +231,10 @@ pub fn App.reshape(edit self, change: Reshape) {
 pub fn App.put_down(edit self) {
   claim @held is none and @data() == old @data()
 
-  if @held.take() is some(held) { @plot().history.set(held.data) }
+  if @held.take() is some(held) {
+    proof hold.moves_no_lock(held.data, @plot().history.current)
+    @plot().history.set(held.data)
+  }
 }
 
 pub fn App.put_back(edit self) { @held = none }

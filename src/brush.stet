@@ -31,6 +31,8 @@ pub fn Brush.covers(self, center: Spot, point: Point) -> Bool {
 // Returns the position of the nearest unlocked point under the brush. Of a stack, that's the
 // newest.
 pub fn Brush.nearest(self, center: Spot, data: [Point]) -> Size? {
+  claim if result is some(at) { at < data.size and not data[at].is_locked }
+
   closest =
     try data.filter(point => not point.is_locked).map(point => center.squared_distance(point)).min()
   data.find_last_where(
@@ -41,6 +43,8 @@ pub fn Brush.nearest(self, center: Spot, data: [Point]) -> Size? {
 }
 
 pub fn Brush.cloud(self, center: Spot, group: Group, edit rng: Rng) -> List<Point> {
+  claim result.size == cloud_points and points.locked_in(result) == []
+
   List.filled_by(cloud_points, _ => @sample(@shape, center, edit rng).point_in(group))
 }
 

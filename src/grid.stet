@@ -62,6 +62,11 @@ pub fn Grid.piles(self, data: [Point]) -> List<Pile> {
     result[cell].count == data.count(point => @cell_of(point.x, point.y) == cell)
   }
 
+  claim every cell in 0..result.size {
+    result[cell].locked
+      == data.count(point => point.is_locked and @cell_of(point.x, point.y) == cell)
+  }
+
   var piles = List.filled(@columns * @rows, Pile {})
   for point in data {
     cell = @cell_of(point.x, point.y)

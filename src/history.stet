@@ -1,5 +1,5 @@
 // The points on the plot, with undo and redo.
-import ./points { Point }
+import ./points { Point, locked_in }
 
 // Another version of the points: the first `kept` of the current ones, and then `tail`. Most edits
 // only add points, so this is far smaller than a copy of them all.
@@ -13,6 +13,20 @@ pub type History {
   pub readonly current: List<Point> = [],
   past: List<Version> = [],
   future: List<Version> = [],
+}
+
+// Every version that these steps lead to from `now` has the same locked points.
+spec fn keep_locks(steps: [Version], now: [Point]) -> Bool {
+  step = steps.last() else return true
+  next = step.made_from(now)
+  locked_in(next) == locked_in(now) and keep_locks(steps[..steps.size - 1], next)
+}
+
+// The locked points are those of `start`, and no run of undos and redos can change them.
+pub spec fn History.has_locks_of(self, start: [Point]) -> Bool {
+  locked_in(@current) == locked_in(start)
+    and keep_locks(@past, @current)
+    and keep_locks(@future, @current)
 }
 
 pub fn History.new(start: [Point] = []) -> History { History { current: start } }
@@ -40,6 +54,7 @@ spec fn follows_last(before: [Version], after: [Version], now: [Point], earlier:
 pub fn History.set(edit self, next: [Point]) {
   claim @current == next
   claim if next != old @current { adds_way_back(old @past, @past, @current, old @current) }
+  claim if (old self).has_locks_of(next) { @has_locks_of(next) }
 
   if @current == next { return }
   var kept = 0

@@ -69,16 +69,33 @@ pub fn Hold.count(self) -> Size { @offsets.count(offset => offset is not none) }
 pub spec fn only_moves_held(before: Hold, after: Hold) -> Bool {
   after.data.size == before.data.size and every at in 0..before.data.size {
     after.data[at].group == before.data[at].group
+      and after.data[at].is_locked == before.data[at].is_locked
       and (after.offsets[at] is none) == (before.offsets[at] is none)
       and (before.offsets[at] is not none or after.data[at] == before.data[at])
   }
 }
 
-// These are the points of `original`, with their groups, and those that aren't held are in place.
+// These are the points of `original`, with their groups and locks, and those that aren't held are
+// in place. No locked point is held.
 pub spec fn Hold.is_move_of(self, original: [Point]) -> Bool {
   @data.size == original.size and every at in 0..original.size {
     @data[at].group == original[at].group
+      and @data[at].is_locked == original[at].is_locked
+      and (@offsets[at] is none or not original[at].is_locked)
       and (@offsets[at] is not none or @data[at] == original[at])
+  }
+}
+
+pub proof fn moves_no_lock(moved: [Point], original: [Point]) {
+  require moved.size == original.size
+  require every at in 0..original.size {
+    moved[at] == original[at] or not (moved[at].is_locked or original[at].is_locked)
+  }
+
+  claim points.locked_in(moved) == points.locked_in(original)
+
+  if original.size > 0 {
+    moves_no_lock(moved[..moved.size - 1], original[..original.size - 1])
   }
 }
 
@@ -171,7 +188,9 @@ fn Hold.laid_out(self, xs: [Int], ys: [Int]) -> List<Point>? {
   proved require xs.size == held_count(@offsets) and ys.size == held_count(@offsets)
   claim if result is some(moved) {
     moved.size == @data.size and every at in 0..@data.size {
-      moved[at].group == @data[at].group and (@holds(at) or moved[at] == @data[at])
+      moved[at].group == @data[at].group
+        and moved[at].is_locked == @data[at].is_locked
+        and (@holds(at) or moved[at] == @data[at])
     }
   }
 

@@ -21,6 +21,14 @@ pub fn press(edit state: App, key: Key, mods: Mods) -> Bool {
   // While points are in hand, no key loses a point, recolors one, or moves one that isn't held.
   claim if old state.held is some(held) { held.is_move_of(state.data()) }
 
+  // No key changes a plot that's out of sight, and one that changes the challenge changes no plot.
+  claim state.challenges == old state.challenges
+  claim every index, plot in old state.plots {
+    if index != (old state).plot_index() or state.challenge_index != old state.challenge_index {
+      state.plots[index] == plot and state.data_of(index) == (old state).data_of(index)
+    }
+  }
+
   if mods is not :plain | :shift { return false }
   state.notice.clear()
   if movement(key, mods) is some((right, up)) {

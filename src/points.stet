@@ -50,3 +50,5 @@ pub fn Spot.plus(self, offset: Offset) -> Spot? {
 pub fn groups_in(all: [Point]) -> List<Group> {
   Group.all.filter(group => all.any(point => point.group == group))
 }
+
+pub spec fn locked_in(data: [Point]) -> [Point] { data.filter(point => point.is_locked) }

@@ -9,6 +9,7 @@ import ./designs
 import ./grid { Grid }
 import ./keys
 import ./look
+import ./points
 import ./sidebar
 import ./help
 
@@ -95,6 +96,10 @@ fn export(edit state: App, folder: Path) {
   // What's judged and saved is what's on the screen, and it counts as saved only once it is.
   claim before designs.save(_, _, attempted, data) {
     attempted == (old state).challenge() and data == (old state).data()
+  }
+
+  claim before designs.save(_, _, attempted, data) {
+    points.locked_in(data) == points.locked_in(attempted.start)
   }
 
   claim before App.mark_saved(_) { designs.save returned _ }
