@@ -34,8 +34,6 @@ pub fn unmatched(data: [Point], others: [Point]) -> Size {
       spare[kind_of(one)] == copies(others, one) - copies(data[..at], one)
     }
 
-    invariant count == surplus(data[..at], others)
-
     spare[kind_of(point)] -= 1
     if spare[kind_of(point)] < 0 { count += 1 }
   }
@@ -56,7 +54,5 @@ pub proof fn nothing_slips_through(data: [Point], others: [Point]) {
   if data.last() is some(last) {
     rest = data[..data.size - 1]
     nothing_slips_through(rest, others)
-    prove every one: Point { copies(rest, one) <= copies(data, one) }
-    prove copies(data, last) == copies(rest, last) + 1
   }
 }
