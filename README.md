@@ -92,22 +92,26 @@ Its goals can also measure `added`, the points on the plot that have no match am
 ## What's proved
 - **Every point counts** once in the totals behind the statistics, and once in the count for its cell. Which cell a spot falls in, how its count is drawn, and the count in the status line are only tested.
 - **The slope is undefined** exactly when no two points differ in x, and the correlation exactly when that's so of x or of y. An undefined value meets no comparison with a number. The summary writes "undefined" for just such a value, and a line and shading are worked out just when there's a slope. That each row of the summary is given the right statistic, of the right points, is only tested.
-- **A goal gets the verdict of the textbook's formula,** with no rounding, whether it's about `n`, `groups`, a mean, a slope or `r`, or asks for `undefined`. A challenge is met exactly when all of its goals are, and the sidebar calls for its "Solved!" banner exactly then, except in free play. Reading a goal from a teacher's text, which challenge is the current one, and the ticks beside the goals, are only tested.
+- **A goal gets the verdict of the textbook's formula,** with no rounding, whether it's about `n`, `groups`, a mean, a slope, `r`, `added` or `removed`, or asks for `undefined`. A challenge is met exactly when all of its goals are, and the sidebar calls for its "Solved!" banner exactly then, except in free play. Reading a goal from a teacher's text, which challenge is the current one, and the ticks beside the goals, are only tested.
 - **A table is written only for points that meet the challenge,** which are the current points and the current challenge. It has one row for each point, in order, and is written only by the library's call that refuses to replace a file. That a good design does get saved is only tested.
 - **Drawing keeps the points that were there.** Placing, stamping and spraying only add points. Each change records a step that leads back to the points before it, and undo and redo follow the latest such step exactly. Which points are erased, and which key does what, are only tested.
 - **No point is lost while some are in hand.** From picking them up to putting them down or back, no editing key loses a point, recolors one, or moves one that isn't held. A drag moves the held points together, and stops short only when one of them is at the edge. Which points are picked up, and where a turn or a stretch puts each one, are only tested.
 - **Turning and stretching leave the mean alone.** On each axis, the mean of the held points' whole-number positions stays within 1 of their mean when they were picked up, plus however far they've been dragged. Picking them up moves none of them. That a turn or a stretch is refused only at the edge or the limit is only tested.
-- **`q` quits at once** exactly when the plot is empty or is the last design saved, and points count as saved only after a save has succeeded. The question that it asks otherwise is only tested.
+- **No key moves, erases or recolors a locked point,** not even by undo or redo, and the points that are saved for a challenge include all of its locked ones. Reading the tables, which of their points are locked, and that the keys still reach the unlocked ones, are only tested.
+- **`added` and `removed` count the points with no match** by position and color, one for one. They come from the starting points and the current ones alone, and are never undefined.
+- **No drawing or editing key changes a plot that's out of sight,** or its undo history, and changing the challenge changes no plot. Which challenges share a plot, that a plot opens with all of its starting points, and that `C` brings them back, are only tested.
+- **`q` quits at once** exactly when every plot is empty, has just its starting points, or is its last saved design, and points count as saved only after a save has succeeded. The question that it asks otherwise is only tested.
 - **No spot would change the slope more than the starred one,** for the overall line or the chosen group's, whichever is shaded. Breaking a tie, drawing the star there, and the shades of the cells are only tested.
 
 The proofs cover the calls that return, so they don't rule out a panic. That coordinates are whole numbers from 0 to 100 is part of their type, and is checked at run time wherever it isn't proved.
 
 ## What's only tested
-- The sidebar's rounded numbers and previews, and the plot's lines, means, points, shades and star. They're read back from the screen, and compared with a slow model in src/textbook.tests, on generated plots of up to 12 points. The axes, the brush's outline and the layout are compared with src/screen.txt. The axes' labels are read at every size of plot, and the counts on a plot of thousands of points.
+- The sidebar's rounded numbers and previews, and the plot's lines, means, points, shades and star, including the starting points' numbers and line, and the locked points' marks. They're read back from the screen, and compared with a slow model in src/textbook.tests, on generated plots of up to 12 points, and about as many starting points. The axes, the brush's outline and the layout are compared with src/screen.txt. The axes' labels are read at every size of plot, and the counts on a plot of thousands of points.
 - That a goal's number, or its "just under", "just over" or "exactly", agrees with its verdict.
-- The keys for drawing, erasing, picking up, dragging and undoing, against a plain model. Turns and stretches have a model of their own, and the clouds' shapes are measured.
+- The keys for drawing, erasing, picking up, dragging, undoing and changing the challenge, against a plain model. Turns and stretches have a model of their own, and the clouds' shapes are measured.
 - That squeezing ends in one column or row, that opposite keys bring the same points back, and that a column or a row stays one when it's stretched.
 - That a table's name begins with its challenge's number, for generated titles.
 - Saving, which is simulated with crashes, disk faults, several students at once, and classmates whose saves have stalled. A script judges the built program's tables again in Python.
-- Reading challenges, and that each built-in one can be solved from the keyboard, and refuses some near misses.
+- That the example above runs as shown, and that a table of 10,500 points opens and is saved with the same bytes.
+- Reading challenges and their tables, and that each built-in one can be solved from the keyboard, and refuses some near misses.
 - The cursor, the help, the notices and the sidebar's scrolling.
