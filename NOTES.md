@@ -1,7 +1,7 @@
 # Notes
 
 ## Open questions
-There are none.
+- Should `--open` show a table that lacks one of its challenge's locked points? For now it's refused, with exit code 2 and a message that names the point. Putting the point back would break rule 13, and carrying on without it would break rule 10. Under a name with no number, such a table opens in free play.
 
 ## Rules that must always hold
 1. Every point counts, even when it's stacked on another or shares its screen cell.
@@ -16,6 +16,9 @@ There are none.
 10. No keys ever move, erase or recolor a locked point, and every table saved for its challenge holds it.
 11. `added` and `removed` depend only on the starting points and the current ones, so I can work them out again from a saved table.
 12. Changing challenges never loses a point, and nothing done on one plot changes another.
+13. A table that opens puts exactly its points on the plot, one for each row.
+14. With the same lesson, any saved table that has points opens on its own challenge, and meets it.
+15. Opening a table never changes the table.
 
 ## Other rules
 - Both axes run from 0 to 100, and there are four groups. The number of points has no limit.
@@ -42,9 +45,11 @@ There are none.
 - The starting points' line crosses the whole plot, in gray, and the current lines cover it.
 - When the challenge changes, the sidebar goes back to its top. Drawing and dragging leave it where it's scrolled. In free play, any design can be saved.
 - A save passes over a number that someone else is still saving after a second, so the numbers can have gaps. At the fourth such number it says "Not saved", and the student can try again.
-- `q` asks first if any plot has points and, taken as a whole, is neither its starting points (in any order) nor its last saved design. If that's so of a plot that's out of sight, the question lists the plots, and calls the shared one Free play. Ctrl-C quits at once without asking, and unsaved points are lost, as they are when the terminal closes.
+- `q` asks first if any plot has points and, taken as a whole, is neither its starting points (in any order) nor its last saved design. An opened table is its plot's last saved design until the next save. If that's so of a plot that's out of sight, the question lists the plots, and calls the shared one Free play. Ctrl-C quits at once without asking, and unsaved points are lost, as they are when the terminal closes.
 - Any key closes the help or that question, except Page Up, Page Down and those with Ctrl or Alt. Alt and a letter is always read as two keys, Esc and that letter.
 - A mistake in a file of challenges stops the program with its line number and exit code 2.
 - So does a table that's unreadable, has no points, or has a bad heading or row. The message names the table, and the bad line's number if there is one, counting blank lines.
 - A table's name may lead out of the folder of the file of challenges, as `../designs/free-play-1.csv` does, or be a whole path.
 - No row of a table is rounded, clamped or skipped. Coordinates are plain digits, and headings and colors are in lower case, so `12.0`, `Blue`, a cell in quotes and a row of only commas are all refused.
+- An opened table keeps the order of its rows. Each of the challenge's locked points locks the first free row with its position and color, wherever that is in the table.
+- The number in front of an opened table's name may have leading zeros, so `02-ann.csv` opens on challenge 2. Any digits before a hyphen count, so `2027-01-08.csv` is refused for having no such challenge.
