@@ -45,6 +45,29 @@ pub fn are_same(data: [Point], others: [Point]) -> Bool {
   unmatched(data, others) == 0 and unmatched(others, data) == 0
 }
 
+pub data LacksLocked { point: Point }
+
+// A table doesn't say which of its points are locked, so each locked point of `start` locks the
+// first free row that matches it.
+pub fn with_locks_of(rows: [Point], start: [Point]) -> List<Point> {
+  var wanted = List.filled(kinds, 0), data = List<Point>()
+  for point in start {
+    if point.is_locked { wanted[kind_of(point)] += 1 }
+  }
+
+  for row in rows {
+    is_locked = wanted[kind_of(row)] > 0
+    if is_locked { wanted[kind_of(row)] -= 1 }
+    data.push(Point { ..row, is_locked })
+  }
+
+  if start.first_where(point => wanted[kind_of(point)] > 0) is some(point) {
+    fail LacksLocked { point }
+  }
+
+  data
+}
+
 // So `added = 0` lets no new point through, even one that's stacked on a starting point.
 pub proof fn nothing_slips_through(data: [Point], others: [Point]) {
   claim surplus(data, others) >= 0
