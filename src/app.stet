@@ -62,6 +62,16 @@ pub fn App.new(challenges: [Challenge], seed: Int) -> App {
   }
 }
 
+// Starts on a challenge, with a table's points as its plot's last saved design. It fails if one of
+// the challenge's locked points isn't among them.
+pub fn App.open(edit self, index: Size, rows: [Point]) {
+  proved require @held is none and index < @challenges.size
+
+  data = changes.with_locks_of(rows, @challenges[index].start)
+  @challenge_index = index
+  @plots[@plot_index()] = Plot { history: History.new(data), last_saved: data }
+}
+
 pub fn App.challenge(self) -> read Challenge { @challenges[@challenge_index] }
 
 pub fn App.challenge_number(self) -> Size { @challenge_index + 1 }

@@ -151,6 +151,10 @@ fn check_keys(typed: [Char], seed: Int, starts: [List<Point>] = []) {
   var model = Model { starts: starts + [[]] }
   model.versions = [model.starts[0]]
   model.go_to(0)
+  compare_keys(edit state, edit model, typed)
+}
+
+fn compare_keys(edit state: App, edit model: Model, typed: [Char]) {
   for char in typed {
     key: Key = match char {
       '\r' => :enter
@@ -194,6 +198,30 @@ test "with tables too, the keys do what a plain model does" (
   others: [List<Point>; 2],
 ) {
   check_keys(keys_from(seed), seed, [near_middle(first), others[0], [], near_middle(others[1])])
+}
+
+// The table has some points of its own, and then the locked ones backward.
+test "after a table is opened, the keys do what a plain model does" (
+  seed: Int,
+  start: List<Point>,
+  own: List<Point>,
+) {
+  starts = [near_middle(start), [], near_middle(start)]
+  number = each(0..4)
+  var model = Model { starts: starts + [[]], number }
+  locks = model.starts[number].filter(point => point.is_locked)
+  rows = (near_middle(own) + locks.reversed()).map(point => Point { ..point, is_locked: false })
+  var opened = copy rows
+  for lock in locks {
+    opened[opened.find(Point { ..lock, is_locked: false }) else panic("it has a row")] = lock
+  }
+
+  model.versions = [opened]
+  model.go_to(0)
+  var state = App.new(starts.map(one => Challenge { title: "T", start: one }), seed)
+  state.open(number, rows)
+  expect state.data() == opened
+  compare_keys(edit state, edit model, keys_from(seed))
 }
 
 // This has the keys that the model leaves out.

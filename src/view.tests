@@ -659,3 +659,56 @@ test "the shared plot shows no start, and the help explains the faint line" {
   expect not week2_after("nn").contains("start")
   expect week2_after("?").contains("faint   the starting points' line")
 }
+
+fn week2_opened(number: Size, rows: [Point]) -> App {
+  var state = week2()
+  state.open(number - 1, rows)
+  state
+}
+
+test "an opened table is judged against the lesson's start, with nothing to undo or to lose" {
+  var state = week2_opened(2, line_points)
+  screen = type_keys(edit state, "").text()
+  for text in ["2/4 Find the stray", "✓ added = 0  0", "✓ removed = 1  1", "Solved!"] {
+    expect screen.contains(text)
+  }
+
+  expect screen.contains("─ start  n 6") and screen.contains("slope -0.357  r -0.434")
+  expect type_keys(edit state, "u").text().contains("nothing to undo")
+  expect state.data() == line_points and quits_after("q", state)
+}
+
+test "a student carries on from an opened table, and C brings back the lesson's start" {
+  var state = week2_opened(2, line_points)
+  _ = type_keys(edit state, "C")
+  expect state.data() == line_points + stray_points
+  expect type_keys(edit state, "u").text().contains("Solved!")
+  screen = type_keys(edit state, "x").text()
+  expect screen.contains("✗ removed = 1  2") and screen.contains("✗ blue removed = 0  1")
+  expect not quits_after("q", state)
+}
+
+test "a table that misses a goal opens with its cross, and isn't saved" {
+  var state = week2_opened(2, line_points + at([(80, 65)]))
+  screen = type_keys(edit state, "e").text()
+  expect screen.contains("all    n 6") and screen.contains("slope +0.500  r +1.000")
+  expect screen.contains("✗ added = 0  1") and screen.contains("Not saved")
+  expect Fs.files.size == 0 and quits_after("q", state)
+}
+
+test "a table for a challenge with no table of its own opens on the shared plot" {
+  var state = week2_opened(3, line_points)
+  screen = type_keys(edit state, "").text()
+  expect screen.contains("3/4 Anything") and screen.contains("Solved!")
+  expect type_keys(edit state, "n").text().contains("Free play") and state.data() == line_points
+  expect type_keys(edit state, "pp").text().contains("2/4 Find the stray")
+  expect state.data() == line_points + stray_points and quits_after("q", state)
+}
+
+test "an opened table's locked points are locked again, and its rows keep their order" {
+  var state = week2_opened(1, at([(1, 100)], :orange) + line_points.reversed())
+  expect type_keys(edit state, "x").text().contains("points are locked")
+  _ = type_keys(edit state, "Cue")
+  expect Fs.files["designs/1-topple-it-1.csv"]
+    == "x,y,group\n1,100,orange\n70,60,blue\n60,55,blue\n50,50,blue\n40,45,blue\n30,40,blue\n"
+}
