@@ -1,4 +1,4 @@
-// Saves successful designs as CSV tables.
+// Saves successful designs as CSV tables, under names that say which challenge they met.
 import io
 import unicode
 import ./challenge { Challenge }
@@ -64,4 +64,17 @@ pub fn save(folder: Path, challenge_number: Size, attempted: Challenge, data: [P
 
     return name
   }
+}
+
+// Returns the position of the challenge that a table's own name gives, or none if its number is no
+// challenge's. Free play is the last of `count`, and takes the names with no number in front.
+pub fn challenge_named_by(path: Str, count: Size) -> Size? {
+  require count > 0
+  claim if result is some(index) { index < count }
+
+  (prefix, rest) = (path.cut_last('/').1 else path).cut('-')
+  is_numbered = rest is not none and not prefix.is_empty() and prefix.bytes.all(c => c.is_digit())
+  if not is_numbered { return count - 1 }
+  number = try prefix.parse_digits(10)
+  if 1 <= number < count { number - 1 } else { none }
 }

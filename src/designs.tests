@@ -30,6 +30,24 @@ test "any title makes a plain file name" {
   expect file_stem("é".repeat(999)).size == max_stem_bytes
 }
 
+test "digits and a hyphen at the start of a table's own name give its challenge" {
+  name = each("2-find-the-stray-1.csv", "2-free-play-1.csv", "2-3-x.csv", "002-ann.csv", "2-")
+  folder = each("", "./", "/", "class/3-ann/", "3-ann/")
+  expect challenge_named_by("{folder}{name}", 4) == 1
+  expect challenge_named_by("1-a.csv", 4) == 0 and challenge_named_by("3-a.csv", 4) == 2
+  expect challenge_named_by("12-a.csv", 31) == 11
+}
+
+test "any other name is free play's" {
+  name = each("free-play-1.csv", "3d.csv", "3d-1.csv", "2", "2.csv", "-2-a", "+2-a", " 2-a", "٢-a")
+  expect challenge_named_by(each("", "3-ann/") + name, 4) == 3
+}
+
+test "a number that no challenge has is refused, and so is free play's" {
+  number = each("0", "00", "4", "5", "18446744073709551618")
+  expect challenge_named_by("{number}-mine.csv", 4) is none
+}
+
 test "a design that misses the challenge isn't saved" {
   expect save("designs", 3, rising, at([(1, 2)])) fails NotMet {}
   expect Fs.files.size == 0

@@ -5,6 +5,7 @@ import ./challenge
 import ./helpers { at, line_csv, line_points, locked, stray_points, week2 }
 import ./lesson
 import ./points { Point }
+import ./tables
 
 with Fs, Disk, FileInfo, FileControl = FakeDisk.new()
 
@@ -711,4 +712,51 @@ test "an opened table's locked points are locked again, and its rows keep their 
   _ = type_keys(edit state, "Cue")
   expect Fs.files["designs/1-topple-it-1.csv"]
     == "x,y,group\n1,100,orange\n70,60,blue\n60,55,blue\n50,50,blue\n40,45,blue\n30,40,blue\n"
+}
+
+// Titles like these could be taken for another challenge's number, or for free play.
+const loose_lesson = """
+  title: 3
+  locked: first
+  start: second
+  goal: removed <= 3
+
+  title: Free play
+  goal: n >= 1
+
+  title: 1-a/2-b
+  start: first
+  locked: second
+  locked: first
+  goal: added >= 1
+  """
+
+test "whatever is saved opens on its own challenge, and meets it" (
+  choices: Choices,
+  first: List<Point>,
+  second: List<Point>,
+) {
+  challenges = lesson.parse_with_tables(loose_lesson, name => if name == "first" {
+    first + line_points
+  } else {
+    second
+  })
+
+  alphabet = "hjkl12 cxXCuagrw\r".char_list()
+  typed = choices.map(choice => "{alphabet[choice % alphabet.size]}").join("")
+  var state = App.new(challenges, seed: 1)
+  for index in 0..4 {
+    _ = type_keys(edit state, "{typed}\x1b e")
+    if state.challenge().is_met(state.data()) {
+      (path, contents) =
+        Fs.files.map((name, bytes) => (name, bytes)).last() else panic("it's saved")
+      expect designs.challenge_named_by(path, 4) == index
+      var later = App.new(challenges, seed: 2)
+      later.open(index, tables.parse(contents.utf8_lossy()))
+      expect later.challenge().is_met(later.data()) and designs.to_table(later.data()) == contents
+      expect later.data().count(p => p.is_locked) == later.challenge().start.count(p => p.is_locked)
+    }
+
+    _ = type_keys(edit state, "n")
+  }
 }
