@@ -1,4 +1,4 @@
-// drawdata [--challenges FILE] [--out FOLDER]
+// drawdata [--challenges FILE] [--out FOLDER] [--open TABLE]
 //
 // A scatter plot to draw on, whose statistics follow each point.
 import cli
@@ -19,17 +19,21 @@ import ./view
 data Options {
   challenges: cli.File?,  // use the challenges in FILE in place of the built-in ones
   out: cli.File?,         // save designs in FOLDER in place of ./designs
+  open: cli.File?,        // begin with TABLE's points, on the challenge that its name gives
 }
 
-Options is cli.Cli { challenges as "--challenges FILE", out as "--out FOLDER" }
+Options is cli.Cli {
+  challenges as "--challenges FILE", out as "--out FOLDER", open as "--open TABLE"
+}
 
 // The only files that it writes are new ones, and those are designs that have been judged.
 claim never uses files except [io.read, io.read_text, io.make_folders, io.save_new]
 claim never uses io.save_new except [designs.save]
 claim never uses designs.save except [view.export]
 
-// Nothing but a save makes points count as saved.
+// Points count as saved only after a save, or if they came from the table that's opened.
 claim never uses App.mark_saved except [view.export]
+claim never uses App.open except [open_table]
 
 // How long the program has to finish after a signal such as SIGTERM.
 const time_to_stop = 5s
@@ -50,10 +54,8 @@ fn run_on_screen(edit app: App, folder: Path) -> ui.Ending {
 
 data BadTable { message: LogLine }
 
-// A teacher may keep tables outside the lesson's folder, so the name may be any path.
-fn load_table(lesson_file: cli.File, name: Str) -> List<Point> {
-  path = if name.starts_with("/") { name } else { "{lesson_file.setting().parent_folder()}/{name}" }
-  contents = io.read(system.any_path(path)) catch e {
+fn read_table(path: Path, name: Str) -> List<Point> {
+  contents = io.read(path) catch e {
     fail BadTable { message: "can't read the table {name}: {e}" }
   }
 
@@ -68,9 +70,33 @@ fn load_table(lesson_file: cli.File, name: Str) -> List<Point> {
   }
 }
 
+// A teacher may keep tables outside the lesson's folder, so the name may be any path.
+fn load_table(lesson_file: cli.File, name: Str) -> List<Point> {
+  path = if name.starts_with("/") { name } else { "{lesson_file.setting().parent_folder()}/{name}" }
+  read_table(system.any_path(path), name)
+}
+
 fn load_challenges(file: cli.File?) -> List<Challenge> {
   given = file else return lesson.built_in()
   lesson.parse_with_tables(io.read_text(given.path()), name => load_table(given, name))
+}
+
+fn open_table(edit app: App, file: cli.File) {
+  proved require app.held is none
+
+  name = file.text()
+  rows = read_table(file.path(), name)
+  index = designs.challenge_named_by(file.setting().path_text(), app.challenges.size)
+    else fail BadTable {
+      message: "the table {name} starts with a number, but there's no such challenge",
+    }
+
+  app.open(index, rows) catch lack {
+    Point { x, y, group, .. } = lack.point
+    fail BadTable {
+      message: "the table {name} lacks its challenge's locked point {x},{y},{group.name}",
+    }
+  }
 }
 
 fn main() -> u8 {
@@ -87,6 +113,10 @@ fn main() -> u8 {
   }
 
   var app = App.new(challenges, seed: Random.below(1 << 32))
+  if options.open is some(file) {
+    open_table(edit app, file) catch bad { return io.report(2, "drawdata: {bad.message}") }
+  }
+
   folder: Path = options.out?.path() else "designs"
   ending = run_on_screen(edit app, folder) catch e {
     return io.report(1, "drawdata: can't use the terminal: {e}")

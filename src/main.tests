@@ -2,6 +2,7 @@
 import sockets { FakeSignals }
 import system { FakeDisk, FakeEnv, FakeLog, FakeStdin, FakeStdout }
 import unix { FakeTerminal }
+import extra/tui
 import ./helpers { line_csv, week2_text }
 
 with Env = FakeEnv.new(),
@@ -141,4 +142,91 @@ test "a spreadsheet's table opens, and is saved in the program's own form" {
   Stdin.after(1s, "eq")
   expect main() == 0
   expect Fs.files["designs/1-sheet-1.csv"] == "x,y,group\n10,20,blue\n10,20,blue\n10,30,blue\n"
+}
+
+fn open_in_week2(path: Str, contents: Str = line_csv) {
+  give_week2()
+  write(path, contents)
+  Env.arguments += ["--open", path]
+}
+
+// Returns what was on the screen just before the terminal was put back.
+fn last_screen() -> Text {
+  var pane = tui.Pane.new(80, 24, 0)
+  _ = pane.push(Stdout.out.cut_bytes("\x1b[?1049l").0)
+  pane.frame(0).text()
+}
+
+test "a saved table opens on its challenge, and e saves a new one beside it" {
+  open_in_week2("designs/2-find-the-stray-1.csv")
+  Stdin.after(1s, "eq")
+  expect main() == 0 and last_screen().contains("2/4 Find the stray")
+  expect last_screen().contains("Solved!")
+  expect Fs.files["designs/2-find-the-stray-1.csv"] == line_csv
+  expect Fs.files["designs/2-find-the-stray-2.csv"] == line_csv
+}
+
+test "a changed table is saved under the usual name, and the opened one is left as it was" {
+  open_in_week2("class/3-ann.csv")
+  Env.arguments += ["--out", "class"]
+  Stdin.after(1s, " eq")
+  expect main() == 0 and Fs.files["class/3-ann.csv"] == line_csv
+  expect Fs.files["class/3-anything-1.csv"] == line_csv + "50,50,blue\n"
+}
+
+test "a table that misses a goal opens, and e saves nothing" {
+  open_in_week2("2-ann.csv", line_csv + "80,65,blue\n")
+  Stdin.after(1s, "eq")
+  expect main() == 0 and last_screen().contains("2/4 Find the stray")
+  expect last_screen().contains("✗ added = 0  1") and Fs.files.size == 4
+}
+
+const sheet_csv = "\u{feff}x,y\r\n10, 20\r\n10,20\r\n10,30\r\n"
+
+test "with no other option, a spreadsheet's table with no number opens in free play" {
+  run_as_written()  // With a disk fault, it could rightly stop.
+  path = each("class/3-ann/sheet.csv", "3d.csv")
+  write(path, sheet_csv)
+  Env.arguments = ["--open", path]
+  Stdin.after(1s, "eq")
+  expect main() == 0 and last_screen().contains("9/9 Free play")
+  expect last_screen().contains("all    n 3") and last_screen().contains("slope undefined")
+  expect Fs.files["designs/free-play-1.csv"] == "x,y,group\n10,20,blue\n10,20,blue\n10,30,blue\n"
+  expect Fs.files[path] == sheet_csv
+}
+
+test "with no other option, a table's number is a built-in challenge's" {
+  run_as_written()  // With a disk fault, it could rightly stop.
+  write("4-mine.csv", sheet_csv)
+  Env.arguments = ["--open", "4-mine.csv"]
+  Stdin.after(1s, "q")
+  expect main() == 0 and last_screen().contains("4/9 Simpson's paradox")
+  expect last_screen().contains("all    n 3") and not last_screen().contains("Solved!")
+}
+
+test "a number that no challenge has stops the program with the table's name" {
+  name = each("0-mine.csv", "4-mine.csv")
+  open_in_week2(name)
+  expect stops_with("the table {name} starts with a number, but there's no such challenge")
+}
+
+test "a table that can't be opened stops the program with its name, and any bad line" {
+  (contents, message) = each(
+    ("x,y,group\n", "the table 2-ann.csv has no points"),
+    (line_csv.replace("40,45", "101,40"), "line 3 of 2-ann.csv"),
+  )
+
+  open_in_week2("2-ann.csv", contents)
+  expect stops_with(message)
+}
+
+test "a table to open is looked for in the working folder, and not in the lesson's" {
+  give_week2()
+  Env.arguments += ["--open", "line.csv"]
+  expect stops_with("can't read the table line.csv")
+}
+
+test "a table that lacks a locked point stops the program, and the point is named" {
+  open_in_week2("1-ann.csv", line_csv.replace("40,45", "40,46"))
+  expect stops_with("the table 1-ann.csv lacks its challenge's locked point 40,45,blue")
 }
