@@ -89,6 +89,17 @@ Such a challenge has its own plot and undo history. A lone locked point is hollo
 
 Its goals can also measure `added`, the points on the plot that have no match among the starting points, and `removed`, the starting points that have no match on the plot. Points match by position and color, one for one, so a moved point is one of each. A color may come in front of these, but `each` may not.
 
+## Opening a table
+To check a table that's been handed in, or to carry on from a saved one, give it with the lesson that it was saved from:
+
+    tmp/main --challenges week2/lesson.txt --open designs/2-find-the-stray-1.csv
+
+The table is relative to the working folder, and may be in a spreadsheet's form. If its own name begins with digits and a hyphen, it opens on the challenge of that number. Any other name opens in free play. Without `--challenges`, the numbers are those of the built-in challenges.
+
+The plot begins with just the table's points, and nothing to undo. They're judged afresh, so a table that misses a goal shows its crosses. `C`, `added`, `removed` and the faint line still go by the lesson's starting points, and the locked points are locked again. `q` doesn't ask unless you've changed something, and `e` saves a new table.
+
+The program stops with exit code 2, and says why, if the table can't be read exactly, if no challenge has its number, or if it lacks one of its challenge's locked points. To look at a table of the last two kinds, copy it to a name with no number in front.
+
 ## What's proved
 - **Every point counts** once in the totals behind the statistics, and once in the count for its cell. Which cell a spot falls in, how its count is drawn, and the count in the status line are only tested.
 - **The slope is undefined** exactly when no two points differ in x, and the correlation exactly when that's so of x or of y. An undefined value meets no comparison with a number. The summary writes "undefined" for just such a value, and a line and shading are worked out just when there's a slope. That each row of the summary is given the right statistic, of the right points, is only tested.
@@ -112,6 +123,6 @@ The proofs cover the calls that return, so they don't rule out a panic. That coo
 - That squeezing ends in one column or row, that opposite keys bring the same points back, and that a column or a row stays one when it's stretched.
 - That a table's name begins with its challenge's number, for generated titles.
 - Saving, which is simulated with crashes, disk faults, several students at once, and classmates whose saves have stalled. A script judges the built program's tables again in Python.
-- That the example above runs as shown, and that a table of 10,500 points opens and is saved with the same bytes.
+- That the examples above run as shown, and that a table of 10,500 points opens and is saved with the same bytes, whether by `start:` or by `--open`.
 - Reading challenges and their tables, and that each built-in one can be solved from the keyboard, and refuses some near misses.
 - The cursor, the help, the notices and the sidebar's scrolling.

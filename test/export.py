@@ -93,6 +93,10 @@ def check_readme_example():
     assert read("designs/1-topple-it-1.csv") == read("week2/line.csv") + "1,100,orange\n"
     assert read("designs/2-find-the-stray-1.csv") == read("week2/line.csv")
 
+    play("eq", *re.search(r"tmp/main (.*--open .*)", read(README))[1].split())
+    for number in [1, 2]:
+        assert read(f"designs/2-find-the-stray-{number}.csv") == read("week2/line.csv")
+
 
 def check_large_start():
     play("p" + "".join(group + "c" * 175 + "lk" for group in "1234") + "eq")
@@ -115,9 +119,20 @@ def check_large_start():
     assert table("designs/1-moved-1.csv") == moved
 
 
+def check_large_opened_table():
+    """Every row is locked, and the opened table has them in another order."""
+    heading, *rows = read("designs/free-play-1.csv").splitlines(keepends=True)
+    handed_in = heading + "".join(sorted(rows))
+    write("week3/1-ann.csv", handed_in)
+    write("week3/locked.txt", "title: Locked\nlocked: ../designs/free-play-1.csv\ngoal: added = 0\n")
+    play("Xeq", "--challenges", "week3/locked.txt", "--open", "week3/1-ann.csv", "--out", "marked")
+    assert read("marked/1-locked-1.csv") == read("week3/1-ann.csv") == handed_in
+
+
 with tempfile.TemporaryDirectory() as folder:
     os.chdir(folder)
     check_paradox()
     check_crowded_plot()
     check_readme_example()
     check_large_start()
+    check_large_opened_table()
