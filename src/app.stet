@@ -5,7 +5,7 @@ import ./challenge { Challenge }
 import ./changes
 import ./history { History }
 import ./hold { Hold }
-import ./points { Group, Point, Spot, locked_in }
+import ./points { Group, Point, Spot, have_same_locks, locked_in }
 import ./shaping { Reshape }
 import ./stats { Sums }
 import ./tilt
@@ -66,6 +66,18 @@ pub fn App.new(challenges: [Challenge], seed: Int) -> App {
 // the challenge's locked points isn't among them.
 pub fn App.open(edit self, index: Size, rows: [Point]) {
   proved require @held is none and index < @challenges.size
+  claim succeeds == changes.has_rows_for_locks(rows, (old @challenges)[index].start)
+  claim if succeeds {
+    @challenge_index == index and changes.differ_only_in_locks(@data(), rows)
+  }
+
+  // There's nothing to undo or to lose, and the lesson and the other plots are as they were.
+  claim if succeeds {
+    @plot().history == History.new(@data()) and @plot().last_saved == @data()
+  }
+
+  claim @challenges == old @challenges
+  claim every other, plot in old @plots { other == @plot_index() or @plots[other] == plot }
 
   data = changes.with_locks_of(rows, @challenges[index].start)
   @challenge_index = index
@@ -94,9 +106,11 @@ pub fn App.step_challenge(edit self, step: Int) {
 // The points as the student sees them now.
 pub fn App.data(self) -> [Point] {
   // Whatever was pressed, the challenge's locked points are all there, as its tables gave them.
-  claim locked_in(result) == locked_in(@challenge().start)
+  claim have_same_locks(result, @challenge().start)
 
-  if @held is some(held) { held.data } else { @plot().history.current }
+  held = @held else return @plot().history.current
+  proof hold.moves_no_lock(held.data, @plot().history.current)
+  held.data
 }
 
 pub fn App.move(edit self, right: Int, up: Int) {

@@ -1,5 +1,5 @@
 // Compares two sets of points by position and color, whatever their order.
-import ./points { Group, Point, max_coordinate }
+import ./points { Group, Point, have_same_locks, locked_in, max_coordinate }
 
 const side = max_coordinate + 1
 const kinds = side * side * Group.all.size
@@ -47,15 +47,41 @@ pub fn are_same(data: [Point], others: [Point]) -> Bool {
 
 pub data LacksLocked { point: Point }
 
+pub spec fn has_rows_for_locks(rows: [Point], start: [Point]) -> Bool {
+  every one: Point { copies(locked_in(start), one) <= copies(rows, one) }
+}
+
+pub spec fn differ_only_in_locks(data: [Point], rows: [Point]) -> Bool {
+  data.size == rows.size and every at in 0..rows.size {
+    data[at].x == rows[at].x and data[at].y == rows[at].y and data[at].group == rows[at].group
+  }
+}
+
 // A table doesn't say which of its points are locked, so each locked point of `start` locks the
 // first free row that matches it.
 pub fn with_locks_of(rows: [Point], start: [Point]) -> List<Point> {
+  claim succeeds == has_rows_for_locks(rows, start)
+  claim if succeeds {
+    differ_only_in_locks(result, rows) and have_same_locks(result, start)
+  }
+
   var wanted = List.filled(kinds, 0), data = List<Point>()
-  for point in start {
+  for at, point in start {
+    invariant every one: Point { wanted[kind_of(one)] == copies(locked_in(start[..at]), one) }
+
     if point.is_locked { wanted[kind_of(point)] += 1 }
   }
 
-  for row in rows {
+  for at, row in rows {
+    invariant differ_only_in_locks(data, rows[..at])
+    invariant every one: Point {
+      wanted[kind_of(one)] == max(copies(locked_in(start), one) - copies(rows[..at], one), 0)
+    }
+
+    invariant every one: Point {
+      copies(locked_in(data), one) + wanted[kind_of(one)] == copies(locked_in(start), one)
+    }
+
     is_locked = wanted[kind_of(row)] > 0
     if is_locked { wanted[kind_of(row)] -= 1 }
     data.push(Point { ..row, is_locked })

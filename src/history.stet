@@ -1,5 +1,5 @@
 // The points on the plot, with undo and redo.
-import ./points { Point, locked_in }
+import ./points { Point, have_same_locks }
 
 // Another version of the points: the first `kept` of the current ones, and then `tail`. Most edits
 // only add points, so this is far smaller than a copy of them all.
@@ -19,14 +19,12 @@ pub type History {
 spec fn keep_locks(steps: [Version], now: [Point]) -> Bool {
   step = steps.last() else return true
   next = step.made_from(now)
-  locked_in(next) == locked_in(now) and keep_locks(steps[..steps.size - 1], next)
+  have_same_locks(next, now) and keep_locks(steps[..steps.size - 1], next)
 }
 
 // The locked points are those of `start`, and no run of undos and redos can change them.
 pub spec fn History.has_locks_of(self, start: [Point]) -> Bool {
-  locked_in(@current) == locked_in(start)
-    and keep_locks(@past, @current)
-    and keep_locks(@future, @current)
+  have_same_locks(@current, start) and keep_locks(@past, @current) and keep_locks(@future, @current)
 }
 
 pub fn History.new(start: [Point] = []) -> History { History { current: start } }

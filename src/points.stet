@@ -52,3 +52,10 @@ pub fn groups_in(all: [Point]) -> List<Group> {
 }
 
 pub spec fn locked_in(data: [Point]) -> [Point] { data.filter(point => point.is_locked) }
+
+// Their order doesn't matter, since an opened table may have its rows in any order.
+pub spec fn have_same_locks(data: [Point], others: [Point]) -> Bool {
+  every one: Point {
+    locked_in(data).count_of(one) == locked_in(others).count_of(one)
+  }
+}

@@ -98,9 +98,7 @@ fn export(edit state: App, folder: Path) {
     attempted == (old state).challenge() and data == (old state).data()
   }
 
-  claim before designs.save(_, _, attempted, data) {
-    points.locked_in(data) == points.locked_in(attempted.start)
-  }
+  claim before designs.save(_, _, attempted, data) { points.have_same_locks(data, attempted.start) }
 
   claim before App.mark_saved(_) { designs.save returned _ }
 
