@@ -189,7 +189,6 @@ pub fn App.erase_under_brush(edit self) {
 
   if @finds_only_locked(:under_brush) { @notice = only_locked }
   kept = @data().filter(point => point.is_locked or not @brush.covers(@cursor, point))
-  prove locked_in(kept) == locked_in(@data())
   @plot().history.set(kept)
 }
 

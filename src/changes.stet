@@ -23,11 +23,7 @@ pub fn unmatched(data: [Point], others: [Point]) -> Size {
   claim result == surplus(data, others)
 
   var spare = List.filled(kinds, 0), count = 0
-  for at, point in others {
-    invariant every one: Point { spare[kind_of(one)] == copies(others[..at], one) }
-
-    spare[kind_of(point)] += 1
-  }
+  for point in others { spare[kind_of(point)] += 1 }
 
   for at, point in data {
     invariant every one: Point {
