@@ -111,7 +111,8 @@ The program stops with exit code 2, and says why, if the table can't be read exa
 - **No key moves, erases or recolors a locked point,** not even by undo or redo, and the points that are saved for a challenge include all of its locked ones. Reading the tables, which of their points are locked, and that the keys still reach the unlocked ones, are only tested.
 - **`added` and `removed` count the points with no match** by position and color, one for one. They come from the starting points and the current ones alone, and are never undefined.
 - **No drawing or editing key changes a plot that's out of sight,** or its undo history, and changing the challenge changes no plot. Which challenges share a plot, that a plot opens with all of its starting points, and that `C` brings them back, are only tested.
-- **`q` quits at once** exactly when every plot is empty, has just its starting points, or is its last saved design, and points count as saved only after a save has succeeded. The question that it asks otherwise is only tested.
+- **An opened table gives its plot just its rows,** in order, with nothing to undo, and changes no other plot. Of the rows, exactly the challenge's locked points are locked, and they're turned away just when one of those has no row. Reading the table, and telling its challenge from its name, are only tested.
+- **`q` quits at once** exactly when every plot is empty, has just its starting points, or is its last saved design, and points count as saved only after a save has succeeded, or when a table is opened. The question that it asks otherwise is only tested.
 - **No spot would change the slope more than the starred one,** for the overall line or the chosen group's, whichever is shaded. Breaking a tie, drawing the star there, and the shades of the cells are only tested.
 
 The proofs cover the calls that return, so they don't rule out a panic. That coordinates are whole numbers from 0 to 100 is part of their type, and is checked at run time wherever it isn't proved.
@@ -119,9 +120,10 @@ The proofs cover the calls that return, so they don't rule out a panic. That coo
 ## What's only tested
 - The sidebar's rounded numbers and previews, and the plot's lines, means, points, shades and star, including the starting points' numbers and line, and the locked points' marks. They're read back from the screen, and compared with a slow model in src/textbook.tests, on generated plots of up to 12 points, and about as many starting points. The axes, the brush's outline and the layout are compared with src/screen.txt. The axes' labels are read at every size of plot, and the counts on a plot of thousands of points.
 - That a goal's number, or its "just under", "just over" or "exactly", agrees with its verdict.
-- The keys for drawing, erasing, picking up, dragging, undoing and changing the challenge, against a plain model. Turns and stretches have a model of their own, and the clouds' shapes are measured.
+- The keys for drawing, erasing, picking up, dragging, undoing and changing the challenge, against a plain model, with and without an opened table. Turns and stretches have a model of their own, and the clouds' shapes are measured.
 - That squeezing ends in one column or row, that opposite keys bring the same points back, and that a column or a row stays one when it's stretched.
 - That a table's name begins with its challenge's number, for generated titles.
+- That a saved table opens on its own challenge and meets it, for generated starting points and keys, and that an opened table's file stays as it was.
 - Saving, which is simulated with crashes, disk faults, several students at once, and classmates whose saves have stalled. A script judges the built program's tables again in Python.
 - That the examples above run as shown, and that a table of 10,500 points opens and is saved with the same bytes, whether by `start:` or by `--open`.
 - Reading challenges and their tables, and that each built-in one can be solved from the keyboard, and refuses some near misses.
