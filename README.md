@@ -111,7 +111,7 @@ The program stops with exit code 2, and says why, if the table can't be read exa
 - **No key moves, erases or recolors a locked point,** not even by undo or redo, and the points that are saved for a challenge include all of its locked ones. Reading the tables, which of their points are locked, and that the keys still reach the unlocked ones, are only tested.
 - **`added` and `removed` count the points with no match** by position and color, one for one. They come from the starting points and the current ones alone, and are never undefined.
 - **No drawing or editing key changes a plot that's out of sight,** or its undo history, and changing the challenge changes no plot. Which challenges share a plot, that a plot opens with all of its starting points, and that `C` brings them back, are only tested.
-- **An opened table gives its plot just its rows,** in order, with nothing to undo, and changes no other plot. Of the rows, exactly the challenge's locked points are locked, and they're turned away just when one of those has no row. Reading the table, and telling its challenge from its name, are only tested.
+- **An opened table gives its plot just its rows,** in order, with nothing to undo, and changes no other plot. Each of the challenge's locked points locks one matching row, and no other row is locked. A table is refused for lacking a locked point only when it does lack one, and then always. Reading the table, and telling its challenge from its name, are only tested.
 - **`q` quits at once** exactly when every plot is empty, has just its starting points, or is its last saved design, and points count as saved only after a save has succeeded, or when a table is opened. The question that it asks otherwise is only tested.
 - **No spot would change the slope more than the starred one,** for the overall line or the chosen group's, whichever is shaded. Breaking a tie, drawing the star there, and the shades of the cells are only tested.
 

@@ -27,7 +27,11 @@ pub spec fn History.has_locks_of(self, start: [Point]) -> Bool {
   have_same_locks(@current, start) and keep_locks(@past, @current) and keep_locks(@future, @current)
 }
 
-pub fn History.new(start: [Point] = []) -> History { History { current: start } }
+pub fn History.new(start: [Point] = []) -> History {
+  claim result.current == start and result.past.is_empty() and result.future.is_empty()
+
+  History { current: start }
+}
 
 // Changes `current` to this version, and returns the one that changes it back.
 fn switch(edit current: List<Point>, version: Version) -> Version {
