@@ -101,21 +101,27 @@ The plot begins with just the table's points, and nothing to undo. They're judge
 The program stops with exit code 2, and says why, if the table can't be read exactly, if no challenge has its number, or if it lacks one of its challenge's locked points. To look at a table of the last two kinds, copy it to a name with no number in front.
 
 ## What's proved
-- **Every point counts** once in the totals behind the statistics, and once in the count for its cell. Which cell a spot falls in, how its count is drawn, and the count in the status line are only tested.
-- **The slope is undefined** exactly when no two points differ in x, and the correlation exactly when that's so of x or of y. An undefined value meets no comparison with a number. The summary writes "undefined" for just such a value, and a line and shading are worked out just when there's a slope. That each row of the summary is given the right statistic, of the right points, is only tested.
-- **A goal gets the verdict of the textbook's formula,** with no rounding, whether it's about `n`, `groups`, a mean, a slope, `r`, `added` or `removed`, or asks for `undefined`. A challenge is met exactly when all of its goals are, and the sidebar calls for its "Solved!" banner exactly then, except in free play. Reading a goal from a teacher's text, which challenge is the current one, and the ticks beside the goals, are only tested.
-- **A table is written only for points that meet the challenge,** which are the current points and the current challenge. It has one row for each point, in order, and is written only by the library's call that refuses to replace a file. That a good design does get saved is only tested.
-- **Drawing keeps the points that were there.** Placing, stamping and spraying only add points. Each change records a step that leads back to the points before it, and undo and redo follow the latest such step exactly. Which points are erased, and which key does what, are only tested.
-- **No point is lost while some are in hand.** From picking them up to putting them down or back, no editing key loses a point, recolors one, or moves one that isn't held. A drag moves the held points together, and stops short only when one of them is at the edge. Which points are picked up, and where a turn or a stretch puts each one, are only tested.
-- **Turning and stretching leave the mean alone.** On each axis, the mean of the held points' whole-number positions stays within 1 of their mean when they were picked up, plus however far they've been dragged. Picking them up moves none of them. That a turn or a stretch is refused only at the edge or the limit is only tested.
-- **No key moves, erases or recolors a locked point,** not even by undo or redo, and the points that are saved for a challenge include all of its locked ones. Reading the tables, which of their points are locked, and that the keys still reach the unlocked ones, are only tested.
+- **Every point counts** once in the totals behind the statistics, and once in the count for its cell. Which cell a spot falls in, and the count in the status line, are only tested.
+- **The slope is undefined** exactly when all points have the same x, and the correlation exactly when they all have the same x or the same y. The summary says "undefined" for just those values, and they meet no comparison with a number. There's a line and shading just when there's a slope.
+- **Goals are judged by the textbook's formulas,** with no rounding. That covers every kind of goal. A challenge is met exactly when all of its goals are, and that's just when it gets "Solved!". Free play never does. Which challenge is the current one is only tested.
+- **A table is saved only if the current points meet the current challenge.** It has one row for each point, in order, and it's written in a way that refuses to replace a file. That a good design does get saved is only tested.
+- **Placing, stamping and spraying only add points.** Which points are erased is only tested.
+- **Undo and redo are exact.** Undoing a recorded step brings back the points from before it, and redoing it brings back those from after. That every edit is recorded, and stays recorded, is only tested.
+- **No point is lost while some are in hand.** Until they're put down or back, no editing key loses a point, recolors one, or moves one that isn't held. A drag moves the held points together, and stops short only when one of them is at the edge. Which points are picked up, and where a turn or a stretch puts each one, are only tested.
+- **Turning and stretching leave the mean alone.** On each axis, the held points' mean stays within 1 of where it was when they were picked up, apart from dragging. Picking them up moves none of them. That a turn or a stretch is refused only at the edge or the limit is only tested.
+- **No key moves, erases or recolors a locked point,** not even by undo or redo, and a table that's saved for a challenge holds all of its locked points. That the keys still reach the unlocked ones is only tested.
 - **`added` and `removed` count the points with no match** by position and color, one for one. They come from the starting points and the current ones alone, and are never undefined.
-- **No drawing or editing key changes a plot that's out of sight,** or its undo history, and changing the challenge changes no plot. Which challenges share a plot, that a plot opens with all of its starting points, and that `C` brings them back, are only tested.
-- **An opened table gives its plot just its rows,** in order, with nothing to undo, and changes no other plot. Each of the challenge's locked points locks one matching row, and no other row is locked. A table is refused for lacking a locked point only when it does lack one, and then always. Reading the table, and telling its challenge from its name, are only tested.
-- **`q` quits at once** exactly when every plot is empty, has just its starting points, or is its last saved design, and points count as saved only after a save has succeeded, or when a table is opened. The question that it asks otherwise is only tested.
-- **No spot would change the slope more than the starred one,** for the overall line or the chosen group's, whichever is shaded. Breaking a tie, drawing the star there, and the shades of the cells are only tested.
+- **No drawing or editing key changes a plot that's out of sight,** or its undo history, and changing the challenge changes no plot. Which challenges share a plot, that a plot begins with all of its starting points, and that `C` brings them back, are only tested.
+- **Opening a table puts just its rows on the plot,** in order, with nothing to undo, and changes no other plot. Each of the challenge's locked points locks one matching row, and no other row is locked. A missing locked point is always noticed, and never reported by mistake. That the program then stops, and which challenge a table's name gives, are only tested.
+- **`q` quits without asking** exactly when every plot is empty, has just its starting points, or matches its last saved design. `e` counts a design as saved only once the save has succeeded. That points in hand count as a change is only tested. That no other key makes a design count as saved isn't proved, and is tested for only some keys.
+- **No spot would change the slope more than the starred one,** for the overall line or the chosen group's, whichever is shaded. Breaking a tie is only tested.
 
-The proofs cover the calls that return, so they don't rule out a panic. That coordinates are whole numbers from 0 to 100 is part of their type, and is checked at run time wherever it isn't proved.
+Three jobs that these rules depend on are only tested:
+- **Reading** a lesson and its tables, including which points are locked.
+- **The keys:** which key does what, and how far and which way it moves things.
+- **The screen:** that each number, tick, count, line, shade and star is drawn in the right place, for the right points, and the question that `q` asks.
+
+The proofs don't rule out a crash. Coordinates are always whole numbers from 0 to 100, which is checked as the program runs wherever it isn't proved.
 
 ## What's only tested
 - The sidebar's rounded numbers and previews, and the plot's lines, means, points, shades and star, including the starting points' numbers and line, and the locked points' marks. They're read back from the screen, and compared with a slow model in src/textbook.tests, on generated plots of up to 12 points, and about as many starting points. The axes, the brush's outline and the layout are compared with src/screen.txt. The axes' labels are read at every size of plot, and the counts on a plot of thousands of points.
