@@ -23,3 +23,34 @@ None of these breaks a rule, but each could hurt someone.
 
 ### A gap in the checks
 In a scratch copy, I made `X` count the remaining points as saved, so that `q` would lose them without asking. `stet prove` and `stet test` both still passed. The program as committed does ask after `X`.
+
+## 2027-01-08, second review, at 2d06601
+**Two bugs found.** Neither loses a point or misjudges a design.
+
+### Bugs
+1. **Points that were turned into a column tilt when they're widened.**
+   - **Input:** place (45, 40), (50, 50) and (55, 60), by typing Space, `lkk`, Space, `hhjjjj`, Space. Press `a`, and `r` 5 times. The points are now (50, 39), (50, 50) and (50, 61), and the slope and r are undefined. Still holding them, press `w` 6 times.
+   - **Right answer:** the same column, with its slope undefined. NOTES.md says "A column has no width to stretch, and a row no height, even if it was turned into one." The owner reported this symptom as fault 4 of the ticket in 15c6109.
+   - **What it did:** the points became (49, 39), (50, 50) and (51, 61), with a slope of +11.000 and an r of +1.000. After 40 presses they run from x = 36 to 64. If they're put down and picked up again after the turn, 40 presses leave the column alone.
+   - **A row does it too:** (40, 45), (50, 50) and (60, 55), with `a` and `R` 5 times, all have y = 50. Six presses of `t` take r from undefined to +1.000.
+   - NOTES.md also says that held points keep their unrounded shape, and that `w` undoes a squeeze into a column. If the owner would rather have that apply here, the sentence quoted above is what's wrong.
+2. **On a terminal with 16 colors, the shading can make a pink point invisible.**
+   - **Input:** a table with the heading `x,y,group` and the rows `0,0,pink`, `100,100,pink`, `0,100,pink` and `100,0,pink`. Open it in free play with `TERM=xterm` and no `COLORTERM`, and press `m`. `TERM=screen` and `TERM=linux` do the same.
+   - **Right answer:** four points that can be seen, as they can with 256 colors or with none. README.md says only that 256 colors look best, and a far-out point under the strongest shade is just the kind that the program is about.
+   - **What it did:** it drew (0, 0) and (100, 100) in bright red on bright red (`ESC[0;1;91;101m`), so the plot shows two points while the sidebar counts four.
+
+### What I tried
+All of it was on the built program, on a pseudo-terminal. Apart from the above, it held up.
+- 150 random plots of up to 3,000 points, in windows up to 260 by 110. The shade of about 390,000 cells, and every cell's count, matched an independent model, and each dotted cell lay on its line.
+- 120 sessions of random keys and resizes on a plot with locked points. None panicked, and undoing everything always gave the starting table back.
+- Paths with `..`, links, odd characters and bytes that aren't UTF-8, for all three options. Moving or removing the folder of designs, or moving the working folder, between two saves.
+- Alt with every letter, other terminals' arrow and function keys, 8,000 arrows typed ahead, signals, a closed terminal, no terminal, and `NO_COLOR`.
+- Long sessions: 18,000 puffs of spray (7 ms a key at the end), 3,000 turns and squeezes in one hold, and 2,000 drags of 10,500 points (420 MB, kept for undo).
+- The help and the question about quitting in small windows, 30 unsaved plots, and titles and briefs that overflow the sidebar.
+
+### For the owner to decide
+The first review's seven still stand. These are new.
+1. **With no colors, the shading doesn't say which way the line would tilt.** Raising and lowering use the same marks, and held points look like any others. With 16 colors, three of the four shades are one color.
+2. **On a slow connection, the right arrow can clear the plot.** If its first byte comes 80 ms before the rest, it's read as Esc, `[` and `C`. That puts held points back, shrinks the brush and clears the plot. `u` brings the points back, but not the hold's turns and drags.
+3. **`C` and then `q` loses unsaved work without asking,** though `u` could still have brought it back. `C` is only a Shift away from `c`, which stamps a cloud.
+4. **An empty plot meets a goal that ends in `undefined`,** unless it starts with `each`. A challenge with only `slope undefined` opens already solved, so a teacher has to add a goal about `n`. README.md doesn't warn of it.
