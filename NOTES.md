@@ -1,7 +1,7 @@
 # Notes
 
 ## Open questions
-- Should `--open` show a table that lacks one of its challenge's locked points? For now it's refused, with exit code 2 and a message that names the point. Putting the point back would break rule 13, and carrying on without it would break rule 10. Under a name with no number, such a table opens in free play.
+There are none.
 
 ## Rules that must always hold
 1. Every point counts, even when it's stacked on another or shares its screen cell.
@@ -52,4 +52,5 @@
 - A table's name may lead out of the folder of the file of challenges, as `../designs/free-play-1.csv` does, or be a whole path.
 - No row of a table is rounded, clamped or skipped. Coordinates are plain digits, and headings and colors are in lower case, so `12.0`, `Blue`, a cell in quotes and a row of only commas are all refused.
 - An opened table keeps the order of its rows. Each of the challenge's locked points locks the first free row with its position and color, wherever that is in the table.
+- A table that lacks one of its challenge's locked points is refused, with exit code 2 and a message that names the point.
 - The number in front of an opened table's name may have leading zeros, so `02-ann.csv` opens on challenge 2. Any digits before a hyphen count, so `2027-01-08.csv` is refused for having no such challenge.
