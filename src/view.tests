@@ -480,9 +480,22 @@ fn quits_after(typed: Str, take start: App = App.new(lesson.built_in(), seed: 1)
 }
 
 test "only y gives up unsaved points" {
-  expect quits_after(each("q", "cqy", "pceq", "pce uq", "cCq"))
+  expect quits_after(each("q", "cqy", "pceq", "pce uq", "cCqy"))
   expect not quits_after(each("cq", "cqn", "cqq", "cq\r", "cy", "cqny", "ceq"))
   expect screen_after("cq").contains("Press y to quit")
+}
+
+const undo_hint = "undo brings them back"
+
+test "q asks about points that were just cleared away, and u brings them back" {
+  expect screen_after(each("cCq", "cCCq", "cCuUq", " Xq", " xq")).contains(undo_hint)
+  expect not quits_after(each("cCq", "cCCq", "cCuUq", " Xq", " xq", " hhhhh Xq"))
+  expect data_after("cCq u") == data_after("c") and data_after("c").size == 15
+  expect not screen_after(each("cq", " hhhhh Xq")).contains(undo_hint)
+}
+
+test "q quits at once if undo would bring back nothing that's unsaved" {
+  expect quits_after(each("Cq", "cuq", "pceCq"))
 }
 
 test "points that couldn't be saved are still unsaved" {
@@ -575,16 +588,34 @@ test "a challenge with a table keeps its own points and undo history" {
   expect state.data() == locked(line_points) and quits_after("q", state)
 }
 
-test "q asks only if some plot is neither empty, its start nor its last saved design" {
-  // Erasing a point and placing it again changes the order, but not the points.
-  expect quits_after(
-    each("q", "nx q", "ndq", "n Cq", "n]]]]]X{to_stray}xq", "n{to_stray}xenq"),
-    week2(),
-  )
+test "q doesn't ask about a plot that's empty, its start or its last saved design" {
+  // Erasing a point and placing it again changes the order, but not the points. From (60, 30), the
+  // largest brush erases all of them.
+  expect quits_after(each("q", "nx Cq", "ndq", "n]]]]]lljjjjXCq", "n{to_stray}xenq"), week2())
+  expect quits_after("n]]]]]lljjjjXq", week2())
   expect not quits_after(each(" q", " nq", "nxq", "ndlq", "nx2 q", "p nq", " ndq"), week2())
 
   // A save on one plot doesn't stand for another, even if their points are the same.
   expect not quits_after("n{to_stray}xnhhhhhhhhhhhhkkkkkk llk llk llk llk eq", week2())
+}
+
+test "q asks if the last step took unsaved points back to the start, or erased the last of them" {
+  typed = each("n Cq", "nx q", "n]]]]]X{to_stray}xq")
+  expect not quits_after(typed, week2()) and week2_after(typed).contains(undo_hint)
+}
+
+test "points in hand don't keep q from asking about cleared ones" {
+  // The second drags a moved point back to where it started.
+  typed = each("n Cdq", "ndl\rdhq")
+  expect not quits_after(typed, week2()) and week2_after(typed).contains(undo_hint)
+}
+
+test "a cleared plot that's out of sight is listed, unless its design was saved" {
+  readme_lesson = App.new(week2().challenges[..2], seed: 1)
+  var state = copy readme_lesson
+  screen = type_keys(edit state, "2* Cnq").text()
+  expect screen.contains("Unsaved: 1/3 Topple it") and screen.count("Unsaved") == 1
+  expect screen.contains(undo_hint) and quits_after("2* eCnq", readme_lesson)
 }
 
 test "the question lists the unsaved plots if one of them is out of sight" {
