@@ -71,9 +71,15 @@ pub fn History.add(edit self, added: [Point]) {
   @set(@current + added)
 }
 
+// Returns the points that an undo would leave.
+pub spec fn History.after_undo(self) -> List<Point> {
+  version = @past.last() else return @current
+  version.made_from(@current)
+}
+
 // Returns false if there's nothing to undo.
 pub fn History.undo(edit self) -> Bool {
-  claim result == (old @past.size > 0)
+  claim result == (old @past.size > 0) and @current == (old self).after_undo()
   claim if result {
     follows_last(old @past, @past, @current, old @current)
       and adds_way_back(old @future, @future, @current, old @current)

@@ -9,7 +9,7 @@ import ./designs
 import ./grid { Grid }
 import ./keys
 import ./look
-import ./points
+import ./points { Point }
 import ./sidebar
 import ./help
 
@@ -61,11 +61,17 @@ fn quit_or_ask(edit state: App) {
   if state.unsaved_plots().is_empty() { ui.quit() } else { state.dialog = :confirm_quit }
 }
 
+spec fn is_empty_or_start(data: [Point], start: [Point]) -> Bool {
+  data.size == 0 or (changes.surplus(data, start) == 0 and changes.surplus(start, data) == 0)
+}
+
+// The first points that are neither none nor the start decide it: those on the screen, those from
+// before any in hand were picked up, and those from before the last step.
 spec fn has_nothing_to_lose(state: App, index: Size) -> Bool {
-  (data, start) = (state.data_of(index), state.challenges[index].start)
-  data.size == 0
-    or data == state.plots[index].last_saved
-    or (changes.surplus(data, start) == 0 and changes.surplus(start, data) == 0)
+  (plot, start) = (state.plots[index], state.challenges[index].start)
+  versions = [state.data_of(index), plot.history.current[..], plot.history.after_undo()[..]]
+  work = versions.first_where(data => not is_empty_or_start(data, start)) else return true
+  work == plot.last_saved
 }
 
 fn quit_dialog(edit state: App) {

@@ -4,7 +4,6 @@ import extra/tui { Frame }
 import ./challenge
 import ./helpers { at, line_csv, line_points, locked, stray_points, week2 }
 import ./lesson
-import ./points { Point }
 import ./tables
 
 with Fs, Disk, FileInfo, FileControl = FakeDisk.new()
@@ -623,6 +622,46 @@ test "the question lists the unsaved plots if one of them is out of sight" {
   screen = week2_after(" nn q")
   expect screen.contains("Unsaved: 1/4 Topple it") and screen.contains("Unsaved: 4/4 Free play")
   expect screen.count("Unsaved") == 2
+}
+
+fn is_untouched(state: App) -> Bool {
+  rows = [state.data(), state.challenge().start[..]].map(data => {
+    data.map(point => (point.x, point.y, Int(point.group))).sorted()
+  })
+
+  rows[0].is_empty() or rows[0] == rows[1]
+}
+
+// This keeps its own record of the saves, and finds what undo brings back by pressing u.
+test "after any keys, q asks just if a plot has unsaved points, or u would bring some back" (
+  choices: Choices,
+) {
+  alphabet = " cxXCuUdlh\rnpe".char_list()
+  var state = App.new(week2().challenges[..2], seed: 1), saved = List.filled(3, List<Point>())
+  for choice in choices {
+    key = alphabet[choice % alphabet.size]
+    if type_keys(edit state, "{key}").text().contains("Saved ") and key == 'e' {
+      saved[state.challenge_index] = state.data()
+    }
+
+    var probe = copy state, is_at_risk = false, is_cleared = false
+    probe.put_down()
+    for _ in 0..3 {
+      was_untouched = is_untouched(probe)
+      if was_untouched { probe.undo() }
+      if not is_untouched(probe) and probe.data() != saved[probe.challenge_index] {
+        (is_at_risk, is_cleared) = (true, is_cleared or was_untouched)
+      }
+
+      probe.step_challenge(1)
+    }
+
+    var asked = copy state
+    screen = type_keys(edit asked, "q").text()
+    expect quits_after("q", state) != is_at_risk
+    expect screen.contains("Quit without") == is_at_risk
+      and screen.contains(undo_hint) == is_cleared
+  }
 }
 
 test "a key that finds only locked points changes nothing, and says so" {
