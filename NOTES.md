@@ -19,6 +19,7 @@ There are none.
 13. A table that opens puts exactly its points on the plot, one for each row.
 14. With the same lesson, any saved table that has points opens on its own challenge, and meets it.
 15. Opening a table never changes the table.
+16. `q` never quits without asking while a plot has unsaved points, or its last step cleared them away.
 
 ## Other rules
 - Both axes run from 0 to 100, and there are four groups. The number of points has no limit.
@@ -45,7 +46,9 @@ There are none.
 - The starting points' line crosses the whole plot, in gray, and the current lines cover it.
 - When the challenge changes, the sidebar goes back to its top. Drawing and dragging leave it where it's scrolled. In free play, any design can be saved.
 - A save passes over a number that someone else is still saving after a second, so the numbers can have gaps. At the fourth such number it says "Not saved", and the student can try again.
-- `q` asks first if any plot has points and, taken as a whole, is neither its starting points (in any order) nor its last saved design. An opened table is its plot's last saved design until the next save. If that's so of a plot that's out of sight, the question lists the plots, and calls the shared one Free play. Ctrl-C quits at once without asking, and unsaved points are lost, as they are when the terminal closes.
+- A plot's points are unsaved if there are some and, taken as a whole, they're neither its starting points (in any order) nor its last saved design. An opened table is its plot's last saved design until the next save.
+- `q` asks first if any plot has unsaved points. It also asks if a plot is empty or has just its starting points, and undoing its last step would bring back unsaved ones, whichever key took them away. The question then says that undo brings them back. It looks back only one step, but dragging points in hand back to the start counts as one.
+- If `q` asks about a plot that's out of sight, the question lists the plots, and calls the shared one Free play. Ctrl-C quits at once without asking, and unsaved points are lost, as they are when the terminal closes.
 - Any key closes the help or that question, except Page Up, Page Down and those with Ctrl or Alt. Alt and a letter is always read as two keys, Esc and that letter.
 - A mistake in a file of challenges stops the program with its line number and exit code 2.
 - So does a table that's unreadable, has no points, or has a bad heading or row. The message names the table, and the bad line's number if there is one, counting blank lines.

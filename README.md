@@ -23,7 +23,7 @@ Press `?` for all of the keys and marks.
 | `C` | Clear the plot, or bring back a challenge's starting points |
 | `n`, `p` | Go to the next or previous challenge. The last is free play |
 | `e` | Save a design that meets the challenge |
-| `q` | Quit |
+| `q` | Quit. It asks first if there are unsaved points, even ones that you've just cleared away |
 
 One hold can stretch points by up to 200 presses of `w` or `t`, and refuses more with a notice until they're put down. Between one turn and the next, `W` and `T` take presses back, and only the larger of the two counts is added. Turns that cancel out, or make a full circle, don't count as turns. Turning and squeezing have no limit.
 

@@ -303,14 +303,28 @@ pub fn App.data_of(self, index: Size) -> [Point] {
   if index == @plot_index() { @data() } else { @plots[index].history.current }
 }
 
-fn App.is_unsaved(self, index: Size) -> Bool {
-  data = @data_of(index)
-  not data.is_empty()
-    and data != @plots[index].last_saved
-    and not changes.are_same(data, @challenges[index].start)
+// Such points hold none of the student's work.
+fn App.is_blank(self, index: Size, data: [Point]) -> Bool {
+  data.is_empty() or changes.are_same(data, @challenges[index].start)
+}
+
+fn App.is_unsaved(self, index: Size, data: [Point]) -> Bool {
+  data != @plots[index].last_saved and not @is_blank(index, data)
+}
+
+// Says whether a plot is blank, and undo would bring unsaved points back.
+pub fn App.is_cleared(self, index: Size) -> Bool {
+  if not @is_blank(index, @data_of(index)) { return false }
+  history = @plots[index].history
+
+  // Points in hand may have been dragged back to the start, and undo puts them back first.
+  if not @is_blank(index, history.current) { return @is_unsaved(index, history.current) }
+  @is_unsaved(index, history.after_undo())
 }
 
 // Returns the positions of the plots whose points would be lost by quitting.
 pub fn App.unsaved_plots(self) -> List<Size> {
-  List.filled_by(@plots.size, index => Size(index)).filter(index => @is_unsaved(index))
+  List
+    .filled_by(@plots.size, index => Size(index))
+    .filter(index => @is_unsaved(index, @data_of(index)) or @is_cleared(index))
 }

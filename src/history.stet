@@ -72,9 +72,9 @@ pub fn History.add(edit self, added: [Point]) {
 }
 
 // Returns the points that an undo would leave.
-pub spec fn History.after_undo(self) -> List<Point> {
+pub fn History.after_undo(self) -> List<Point> {
   version = @past.last() else return @current
-  version.made_from(@current)
+  @current[..version.kept] + version.tail
 }
 
 // Returns false if there's nothing to undo.

@@ -65,8 +65,8 @@ spec fn is_empty_or_start(data: [Point], start: [Point]) -> Bool {
   data.size == 0 or (changes.surplus(data, start) == 0 and changes.surplus(start, data) == 0)
 }
 
-// The first points that are neither none nor the start decide it: those on the screen, those from
-// before any in hand were picked up, and those from before the last step.
+// The student's latest work is saved, if there is any. It may be on the screen, or as it was before
+// some points were picked up, or one undo away.
 spec fn has_nothing_to_lose(state: App, index: Size) -> Bool {
   (plot, start) = (state.plots[index], state.challenges[index].start)
   versions = [state.data_of(index), plot.history.current[..], plot.history.after_undo()[..]]
@@ -81,6 +81,10 @@ fn quit_dialog(edit state: App) {
       for index in unsaved {
         ui.text("Unsaved: {index + 1}/{state.challenges.size} {state.challenges[index].title}")
       }
+    }
+
+    if unsaved.any(index => state.is_cleared(index)) {
+      ui.text("Some were cleared, but undo brings them back.")
     }
 
     ui.text("Press y to quit, or any other key to stay.")
