@@ -236,6 +236,51 @@ test "a row that's turned upright stays a column, however long w is pressed" {
   expect screen_after(typed).count("slope undefined") == 2
 }
 
+// Places (45, 40), (50, 50) and (55, 60), and picks them up.
+const steep_three = "hjj lkk lkk a"
+
+test "points that were turned into a column have no width to stretch" {
+  var state = App.new([], seed: 1)
+  _ = type_keys(edit state, steep_three + "rrrrr")
+  for key in "wwwwwwWW".chars {
+    screen = type_keys(edit state, "{key}").text()
+    expect state.data() == at([(50, 39), (50, 50), (50, 61)])
+    expect screen.contains("A column has no width to stretch")
+      and screen.contains("slope undefined")
+  }
+
+  expect type_keys(edit state, "tttw").text().contains("A column has no width to stretch")
+  expect state.data() == at([(50, 35), (50, 50), (50, 65)])
+  _ = type_keys(edit state, "TTTRRRRR\r")
+  expect state.data() == at([(45, 40), (50, 50), (55, 60)])
+}
+
+test "points that were turned into a row have no height to stretch" {
+  var state = App.new([], seed: 1)
+  _ = type_keys(edit state, "hhj llk llk aRRRRR")
+  for key in "ttttttTT".chars {
+    screen = type_keys(edit state, "{key}").text()
+    expect state.data() == at([(39, 50), (50, 50), (61, 50)])
+    expect screen.contains("A row has no height to stretch")
+  }
+}
+
+test "points that were turned past a column, or squeezed into one, still stretch" {
+  (typed, due) = each(
+    ("r".repeat(6) + "w".repeat(10), at([(52, 39), (50, 50), (48, 61)])),
+    ("W".repeat(60) + "rR" + "w".repeat(60), at([(45, 40), (50, 50), (55, 60)])),
+    ("W".repeat(60) + "r".repeat(72) + "w".repeat(60), at([(45, 40), (50, 50), (55, 60)])),
+  )
+
+  var state = App.new([], seed: 1)
+  _ = type_keys(edit state, steep_three)
+  for key in typed.chars {
+    expect type_keys(edit state, "{key}").text().contains("HOLDING 3")
+  }
+
+  expect state.data() == due
+}
+
 test "Esc puts held points back, and one undo reverses a whole move" {
   expect data_after("cgllrrw\x1b") == data_after("c")
   expect data_after("cgllrrw\ru") == data_after("c")
