@@ -126,19 +126,29 @@ fn is_over_limit(standing: [Reshape]) -> Bool {
   stretches > 200
 }
 
-test "held points follow their unrounded shape, and only the edge or the limit refuses a change" (
-  data: List<Point>,
-  changes: List<Reshape>,
-) {
+// Says whether a change would stretch or squeeze these points on an axis where they're all alike.
+fn are_flat_for(shown: [Point], change: Reshape) -> Bool {
+  match change {
+    :wider | :narrower => shown.all(point => point.x == shown[0].x)
+    :taller | :shorter => shown.all(point => point.y == shown[0].y)
+    :turn_left | :turn_right => false
+  }
+}
+
+// Held points follow their unrounded shape. Only the edge or the limit refuses a change, or a
+// column or a row that the latest turn left.
+fn check_changes(data: [Point], changes: [Reshape]) {
   var held = pick_up(data, at => data[at].group != :blue) else return
   chosen = data.filter(point => point.group != :blue)
   (mean_x, mean_y) = textbook.mean(chosen) else panic("some are held")
   (pivot_x, pivot_y) = (mean_x.float(), mean_y.float())
   var steps = chosen.map(point => (F64(point.x) - pivot_x, F64(point.y) - pivot_y))
-  var standing = List<Reshape>()
+  var standing = List<Reshape>(), shown_after = Map<List<Reshape>, List<Point>>()
   for change in changes {
     next = steps.map(((x, y)) => modeled(x, y, change))
-    if is_over_limit(standing_after(standing, change)) {
+    is_flat = standing.find_last_where(is_turn) is some(turn)
+      and are_flat_for(shown_after[standing[..turn + 1]], change)
+    if is_flat or is_over_limit(standing_after(standing, change)) {
       expect not held.reshape(change)
     } else if held.reshape(change) {
       steps = next
@@ -152,9 +162,14 @@ test "held points follow their unrounded shape, and only the edge or the limit r
     shown = held.data.filter(one => one.group != :blue)
     expect is_rounded(shown.map(point => point.x), mean_x, steps.map(step => step.0))
     expect is_rounded(shown.map(point => point.y), mean_y, steps.map(step => step.1))
+    shown_after[standing] = shown
   }
 
   expect held.count() == chosen.size
+}
+
+test "turns and stretches do what a plain model does" (data: List<Point>, changes: List<Reshape>) {
+  check_changes(data, changes)
 }
 
 type Presses = Int where 0 <= it <= 500
@@ -192,6 +207,46 @@ test "a line that's turned upright or flat has no width to stretch" (
 
     first = held.data[0]
     expect held.data.all(point => if is_upright { point.x == first.x } else { point.y == first.y })
+  }
+}
+
+// Three points in a line. Most such lines can be turned into a column only by rounding.
+fn slanted(right: Distance, up: Distance) -> List<Point> {
+  at([(40, 40), (40 + right / 2, 40 + up / 2), (40 + right, 40 + up)], :green)
+}
+
+test "a line does what the model does, at every angle" (
+  right: Distance,
+  up: Distance,
+  changes: List<Reshape>,
+) {
+  for turns in 0..36 {
+    check_changes(
+      slanted(right, up),
+      List.filled(turns, Reshape.turn_left) + changes.first_items(12),
+    )
+  }
+}
+
+test "no stretches give a slope or an r to points that a turn left without one" (
+  right: Distance,
+  up: Distance,
+  runs: Runs,
+) {
+  var turned = hold_all(slanted(right, up))
+  for _ in 0..36 {
+    expect turned.reshape(:turn_left)
+    left = stats.sums(turned.data)
+    if left.correlation() is not none { continue }
+    var held = copy turned
+    for (change, presses) in runs {
+      taken = held.repeat(change, presses)
+
+      // Turns that cancel out aren't turns.
+      if is_turn(change) { expect held.repeat(opposite(change), taken) == taken }
+      now = stats.sums(held.data)
+      expect now.correlation() is none and (left.slope() is not none or now.slope() is none)
+    }
   }
 }
 
