@@ -35,7 +35,8 @@ There are none.
 - A cloud has 15 points, and each puff of spray has 3. Near an edge they all still land on the plot.
 - Held points turn by 5° or stretch by 10% around the exact mean that they had when they were picked up, which moves none of them. That mean is dragged with them, and the cursor is on the nearest spot to it. They keep their unrounded shape until they're put down, but the statistics, the judging and a save use the whole numbers on the screen.
 - Each held point is at the nearest spot to its unrounded place. A half goes away from the mean if that's a whole spot, and otherwise up. A cloud whose x values are all within ⅓ of their mean is one column at the rounded mean, so 60 presses of `W` make any cloud a column. The same goes for `T` and a row.
-- Within one hold, as many presses of the opposite key bring the same points back, if none was refused. A column has no width to stretch, and a row no height, even if it was turned into one.
+- Within one hold, as many presses of the opposite key bring the same points back, if none was refused.
+- When the latest turn left all of the held points with the same x on the screen, `w` and `W` are refused, with a notice that a column has no width to stretch. The same goes for y, `t` and `T`, and a lone point is both. Turns that cancel out, or make a full circle, don't count, so the turn before them decides. A column or a row that was made by squeezing stretches back to its old shape, and one that was picked up as such stays one.
 - A drag stops when a held point reaches the edge. A turn or a stretch that would pass the edge is refused.
 - One undo reverses one puff of spray, or everything from picking points up to putting them down.
 - A cell is shaded for its strongest spot, in fifths of the strongest anywhere, and the weakest fifth is left bare. A tie for the star goes to the leftmost spot, and then the lowest. An undefined slope has no shading.

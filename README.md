@@ -27,6 +27,8 @@ Press `?` for all of the keys and marks.
 
 One hold can stretch points by up to 200 presses of `w` or `t`, and refuses more with a notice until they're put down. Between one turn and the next, `W` and `T` take presses back, and only the larger of the two counts is added. Turns that cancel out, or make a full circle, don't count as turns. Turning and squeezing have no limit.
 
+If the latest turn left the points in one column, `w` and `W` are refused, since a column has no width to stretch. So are `t` and `T` for a row.
+
 For a first try, type `c2m*` and then Space. That stamps a cloud, and adds one orange point where it tilts the line most.
 
 A design is saved as `designs/1-uphill-1.csv`, with the columns `x,y,group`. That's the challenge's number in the sidebar, its title, and the next free number. Free play has no number in front, as in `free-play-1.csv`.
@@ -108,7 +110,7 @@ The program stops with exit code 2, and says why, if the table can't be read exa
 - **Placing, stamping and spraying only add points.** Which points are erased is only tested.
 - **Undo and redo are exact.** Undoing a recorded step brings back the points from before it, and redoing it brings back those from after. That every edit is recorded, and stays recorded, is only tested.
 - **No point is lost while some are in hand.** Until they're put down or back, no editing key loses a point, recolors one, or moves one that isn't held. A drag moves the held points together, and stops short only when one of them is at the edge. Which points are picked up, and where a turn or a stretch puts each one, are only tested.
-- **Turning and stretching leave the mean alone.** On each axis, the held points' mean stays within 1 of where it was when they were picked up, apart from dragging. Picking them up moves none of them. That a turn or a stretch is refused only at the edge or the limit is only tested.
+- **Turning and stretching leave the mean alone.** On each axis, the held points' mean stays within 1 of where it was when they were picked up, apart from dragging. Picking them up moves none of them. That a turn or a stretch is refused only at the edge, at the limit, or for a column or a row that a turn left, is only tested.
 - **No key moves, erases or recolors a locked point,** not even by undo or redo, and a table that's saved for a challenge holds all of its locked points. That the keys still reach the unlocked ones is only tested.
 - **`added` and `removed` count the points with no match** by position and color, one for one. They come from the starting points and the current ones alone, and are never undefined.
 - **No drawing or editing key changes a plot that's out of sight,** or its undo history, and changing the challenge changes no plot. Which challenges share a plot, that a plot begins with all of its starting points, and that `C` brings them back, are only tested.
@@ -127,7 +129,7 @@ The proofs don't rule out a crash. Coordinates are always whole numbers from 0 t
 - The sidebar's rounded numbers and previews, and the plot's lines, means, points, shades and star, including the starting points' numbers and line, and the locked points' marks. They're read back from the screen, and compared with a slow model in src/textbook.tests, on generated plots of up to 12 points, and about as many starting points. The axes, the brush's outline and the layout are compared with src/screen.txt. The axes' labels are read at every size of plot, and the counts on a plot of thousands of points.
 - That a goal's number, or its "just under", "just over" or "exactly", agrees with its verdict.
 - The keys for drawing, erasing, picking up, dragging, undoing and changing the challenge, against a plain model, with and without an opened table. Turns and stretches have a model of their own, and the clouds' shapes are measured.
-- That squeezing ends in one column or row, that opposite keys bring the same points back, and that a column or a row stays one when it's stretched.
+- That squeezing ends in one column or row, that opposite keys bring the same points back, and that a column or a row stays one when it's stretched, unless it was made by squeezing.
 - That a table's name begins with its challenge's number, for generated titles.
 - That a saved table opens on its own challenge and meets it, for generated starting points and keys, and that an opened table's file stays as it was.
 - Saving, which is simulated with crashes, disk faults, several students at once, and classmates whose saves have stalled. A script judges the built program's tables again in Python.

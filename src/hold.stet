@@ -154,11 +154,13 @@ pub fn Hold.drag(edit self, right: Int, up: Int) {
   @pivot = Spot { x: @pivot.x + across, y: @pivot.y + upward }
 }
 
-// Returns false, and changes nothing, if a point would leave the plot or it's too much stretching.
+// Returns false, and changes nothing, if a point would leave the plot, it's too much stretching, or
+// the latest turn left nothing to stretch.
 pub fn Hold.reshape(edit self, change: Reshape) -> Bool {
   claim only_moves_held(old self, self) and @pivot == old @pivot and @lean == old @lean
   claim result or identical(self, old self)
 
+  if @shaping.is_flat_for(change) { return false }
   next = @shaping.after(change) else return false
   right = next.applied_to(Offset { x: 1.0, y: 0.0 })
   up = next.applied_to(Offset { x: 0.0, y: 1.0 })
@@ -166,6 +168,7 @@ pub fn Hold.reshape(edit self, change: Reshape) -> Bool {
   ys = @steps_on_axis(right.y, up.y, @lean.y) else return false
   @data = @laid_out(xs, ys) else return false
   @shaping = next
+  @shaping.note_layout(is_column: xs.min() == xs.max(), is_row: ys.min() == ys.max())
   true
 }
 

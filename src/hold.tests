@@ -275,21 +275,17 @@ test "as many presses of the opposite keys bring the same points back" (
   }
 }
 
-test "one hold takes 200 stretches, and those that were taken back don't count" {
-  (stretch, other) = each((Reshape.wider, Reshape.taller), (Reshape.taller, Reshape.wider))
-  var held = hold_all(at([(50, 50)]))
-  expect held.repeat(stretch, 999) == 200 and held.repeat(other, 150) == 150
-  expect held.repeat(opposite(stretch), 999) == 999 and held.repeat(:turn_left, 999) == 999
-  expect held.repeat(stretch, 999) == 50
+test "stretches from before a turn count toward a hold's limit" {
+  var held = hold_all(at([(50, 48), (50, 52)]))
+  expect held.repeat(:wider, 195) == 195 and held.repeat(:turn_left, 9) == 9
+  expect held.repeat(each(:wider, :taller), 999) == 5
 }
 
-test "a squeeze takes a stretch back only if the turns between them come to nothing" {
-  (left, right, room) = each((1, 0, 0), (1, 1, 30), (72, 0, 30))
-  var held = hold_all(at([(0, 0)]))
-  expect held.repeat(:taller, 201) == 200
-  expect held.repeat(:turn_left, left) == left and held.repeat(:turn_right, right) == right
-  expect held.repeat(:shorter, 30) == 30 and held.reshape(:turn_left)
-  expect held.repeat(:taller, 999) == room
+test "a lone point is both a column and a row, once it's been turned" {
+  var held = hold_all(at([(50, 50)]))
+  stretch = each(Reshape.wider, :narrower, :taller, :shorter)
+  expect held.reshape(stretch) and held.reshape(:turn_left) and not held.reshape(stretch)
+  expect held.reshape(:turn_right) and held.reshape(stretch)
 }
 
 test "a cloud can be squeezed any number of times, and stretched out again" {
@@ -365,7 +361,8 @@ test "whatever was done to a cloud, 60 squeezes make it one column or row" (
 
   before = copy held.data
   squeeze = each(Reshape.narrower, Reshape.shorter)
-  expect held.repeat(squeeze, 60) == 60
+  taken = if held.shaping.is_flat_for(squeeze) { 0 } else { 60 }
+  expect held.repeat(squeeze, 60) == taken
   first = held.data[0]
   expect held.data == before.map(point => if squeeze is :narrower {
     Point { ..point, x: first.x }

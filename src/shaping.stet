@@ -15,13 +15,37 @@ const max_stretches = 200
 pub type Reshape = turn_left | turn_right | wider | narrower | taller | shorter
 
 // A turn to the left, and then a stretch across and up. A negative stretch is a squeeze.
-type Stage { turns: Int = 0, across: Int = 0, up: Int = 0 }
+type Stage {
+  turns: Int = 0,
+  // Whether the turn left the points in a column or a row. They may be one only once they're
+  // rounded, and a stretch would then magnify what the student can't see.
+  is_column: Bool = false,
+  is_row: Bool = false,
+  across: Int = 0,
+  up: Int = 0,
+}
 
 fn Stage.is_stretched(self) -> Bool { @across != 0 or @up != 0 }
 
 pub type Shaping { earlier: List<Stage> = [], latest: Stage = Stage {} }
 
 pub fn Shaping.new() -> Shaping { Shaping {} }
+
+// Takes how the points lie on the screen after a change. That's kept only if a turn left them so.
+pub fn Shaping.note_layout(edit self, is_column: Bool, is_row: Bool) {
+  if @latest.is_stretched() { return }
+  @latest.is_column = is_column and @latest.turns != 0
+  @latest.is_row = is_row and @latest.turns != 0
+}
+
+// Says whether the latest turn left no width or height for this change to work on.
+pub fn Shaping.is_flat_for(self, change: Reshape) -> Bool {
+  match change {
+    :wider | :narrower => @latest.is_column
+    :taller | :shorter => @latest.is_row
+    :turn_left | :turn_right => false
+  }
+}
 
 // Returns none if that would be too much stretching, which a turn or a squeeze never is.
 pub fn Shaping.after(self, change: Reshape) -> Shaping? {
