@@ -151,11 +151,13 @@ fn open_in_week2(path: Str, contents: Str = line_csv) {
 }
 
 // Returns what was on the screen just before the terminal was put back.
-fn last_screen() -> Text {
+fn last_frame() -> tui.Frame {
   var pane = tui.Pane.new(80, 24, 0)
   _ = pane.push(Stdout.out.cut_bytes("\x1b[?1049l").0)
-  pane.frame(0).text()
+  pane.frame(0)
 }
+
+fn last_screen() -> Text { last_frame().text() }
 
 test "a saved table opens on its challenge, and e saves a new one beside it" {
   open_in_week2("designs/2-find-the-stray-1.csv")
@@ -229,4 +231,21 @@ test "a table to open is looked for in the working folder, and not in the lesson
 test "a table that lacks a locked point stops the program, and the point is named" {
   open_in_week2("1-ann.csv", line_csv.replace("40,45", "40,46"))
   expect stops_with("the table 1-ann.csv lacks its challenge's locked point 40,45,blue")
+}
+
+test "the shading doesn't hide a point in any corner, with 16 colors or 256" {
+  run_as_written()  // With a disk fault, it could rightly stop.
+  Env.vars["TERM"] = each("xterm", "screen", "linux", "xterm-256color")
+  (group, mark) = each(("pink", "◆"), ("blue", "●"), ("orange", "▲"), ("green", "■"))
+  write("corners.csv", "x,y,group\n0,0,{group}\n100,100,{group}\n0,100,{group}\n100,0,{group}\n")
+  Env.arguments = ["--open", "corners.csv"]
+  Stdin.after(1s, "m")
+  Stdin.after(2s, "q")
+  expect main() == 0 and last_screen().contains("raises")
+
+  // The sidebar has the group's mark too, but no background.
+  shown = last_frame()
+    .runs()
+    .flat_map(row => row.filter(run => run.text == mark and run.style.background is not :usual))
+  expect shown.size == 4 and shown.all(run => run.style.color != run.style.background)
 }
