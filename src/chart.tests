@@ -1,4 +1,5 @@
 // These tests read the plot's glyphs and colors, and compare them with the textbook's numbers.
+import colors { ColorSupport }
 import ./grid
 import ./helpers { Dozen, Scene, at, four_slopes }
 import ./textbook { Fraction }
@@ -302,6 +303,52 @@ test "the cursor's cell is the only white one, whatever is under it" (scene: Sce
     is_cursor = place == place_of(scene.cursor.x, scene.cursor.y, standard)
     expect (fill_of(cell) == [color_for(none)]) == is_cursor
   }
+}
+
+// Returns a style as a terminal with these colors shows it.
+fn seen(style: Style, palette: ColorSupport) -> Style {
+  var pane = tui.Pane.new(2, 2, 0)
+  _ = pane.push(tui.format_runs([tui.Run { text: "x", style }], palette).bytes)
+  pane.frame(0).runs()[0][0].style
+}
+
+fn is_visible(style: Style, palette: ColorSupport) -> Bool {
+  shown = seen(style, palette)
+  shown.color != shown.background
+}
+
+fn each_palette() -> ColorSupport { each(:ansi16, :ansi256) }
+
+test "no mark on any plot has the color behind it" (scene: Scene, start: Dozen, is_holding: Bool) {
+  var state = scene.app_from(start)
+  if is_holding { state.pick_up(:group) }
+  palette = each_palette()
+  var styles = List<Style>()
+  for cell in drawn(state, standard).flat_map(row => row) {
+    // A shade's glyph, and the cursor's cross over one, are for terminals with no colors.
+    is_mark = cell.glyph is not " " | "░" | "▒" | "▓" | "█" | "×"
+    if is_mark and cell.style.background is not :usual { styles.push_unique(cell.style) }
+  }
+
+  expect styles.all(style => is_visible(style, palette))
+}
+
+test "every ink shows on every shade" {
+  color = each(owners.map(group => ink_of(group)) + [look.star, start_ink, brush_ink])
+  background = each(look.raising[..] + look.lowering[..] + [paper])
+  expect is_visible(Style { color, background }, each_palette())
+}
+
+test "the groups' colors differ from each other, and from white" {
+  palette = each_palette()
+  shown = owners.map(group => seen(Style { color: ink_of(group) }, palette).color)
+  expect shown.all(color => shown.count(other => other == color) == 1)
+}
+
+test "with 16 colors too, raising is red and lowering is blue" {
+  (four, plain, bright) = each((look.raising, Color.red, 9), (look.lowering, Color.blue, 12))
+  shown = four.map(background => seen(Style { background }, :ansi16).background)
+  expect shown == [plain, plain, plain, :numbered(u8(bright))]
 }
 
 test "at every size, each axis starts at 0, and each label is a tick in its own place" {
