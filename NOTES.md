@@ -20,6 +20,7 @@ There are none.
 14. With the same lesson, any saved table that has points opens on its own challenge, and meets it.
 15. Opening a table never changes the table.
 16. `q` never quits without asking while a plot has unsaved points, or its last step cleared them away.
+17. The shading never hides a point.
 
 ## Other rules
 - Both axes run from 0 to 100, and there are four groups. The number of points has no limit.
@@ -40,6 +41,7 @@ There are none.
 - A drag stops when a held point reaches the edge. A turn or a stretch that would pass the edge is refused.
 - One undo reverses one puff of spray, or everything from picking points up to putting them down.
 - A cell is shaded for its strongest spot, in fifths of the strongest anywhere, and the weakest fifth is left bare. A tie for the star goes to the leftmost spot, and then the lowest. An undefined slope has no shading.
+- With 16 colors or with 256, no point, count, mean, line or star is drawn in the color behind it. The four groups have four different colors, and the shading is red for raising and blue for lowering.
 - The cursor is a white block. On a terminal with no colors, it has a `×` when it's over a shade.
 - A challenge with a table has its own plot, undo history and last saved design. All other challenges and free play share one. The cursor, the group, the brush, the spray and the shading carry over from plot to plot.
 - On a challenge's own plot, `C` brings back exactly the starting points, as one step to undo, or as none if they're already there.

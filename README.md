@@ -127,6 +127,7 @@ The proofs don't rule out a crash. Coordinates are always whole numbers from 0 t
 
 ## What's only tested
 - The sidebar's rounded numbers and previews, and the plot's lines, means, points, shades and star, including the starting points' numbers and line, and the locked points' marks. They're read back from the screen, and compared with a slow model in src/textbook.tests, on generated plots of up to 12 points, and about as many starting points. The axes, the brush's outline and the layout are compared with src/screen.txt. The axes' labels are read at every size of plot, and the counts on a plot of thousands of points.
+- That no point, count, mean, line or star has the color behind it, with 16 colors or 256, and that the groups' colors differ.
 - That a goal's number, or its "just under", "just over" or "exactly", agrees with its verdict.
 - The keys for drawing, erasing, picking up, dragging, undoing and changing the challenge, against a plain model, with and without an opened table. Turns and stretches have a model of their own, and the clouds' shapes are measured.
 - That squeezing ends in one column or row, that opposite keys bring the same points back, and that a column or a row stays one when it's stretched, unless it was made by squeezing.

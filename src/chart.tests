@@ -94,7 +94,7 @@ test "a point above the right end of a line raises it, and is red" {
 }
 
 // Blue, orange, green, pink, and white for all of them.
-const inks: [u8; 5] = [39, 208, 41, 205, 231]
+const inks: [u8; 5] = [39, 208, 41, 206, 231]
 
 fn color_for(group: Group?) -> Color { :numbered(inks[group.map(one => Int(one)) else 4]) }
 

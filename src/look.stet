@@ -17,11 +17,12 @@ pub table locked_mark(group: Group) -> Str {
   :pink   => "◇"
 }
 
+// A terminal with 16 colors shows the nearest of those, which mustn't be a shade's red or blue.
 pub table color(group: Group) -> Color {
   :blue   => :numbered(39)
   :orange => :numbered(208)
   :green  => :numbered(41)
-  :pink   => :numbered(205)
+  :pink   => :numbered(206)
 }
 
 pub fn label(group: Group) -> Run {
