@@ -249,3 +249,36 @@ test "the shading doesn't hide a point in any corner, with 16 colors or 256" {
     .flat_map(row => row.filter(run => run.text == mark and run.style.background is not :usual))
   expect shown.size == 4 and shown.all(run => run.style.color != run.style.background)
 }
+
+test "a table with quotes opens wherever one is read, and is saved without them" {
+  (contents, rows) = each(
+    (`"x","y","group"` + "\n" + `10,20,"blue"` + "\n" + `"30","40","orange"`, "30,40,orange\n"),
+    (`"x","y"` + "\n10,20\n", ""),
+  )
+
+  key = each("start", "locked", "")
+  give_week2("title: T\ngoal: n > 0\n" + if key == "" { "" } else { "{key}: 1-r.csv" })
+  write("week2/1-r.csv", contents)
+  if key == "" { Env.arguments += ["--open", "week2/1-r.csv"] }
+  Stdin.after(1s, "eq")
+  expect main() == 0 and Fs.files["designs/1-t-1.csv"] == "x,y,group\n10,20,blue\n{rows}"
+}
+
+test "any other quote stops the program with the table's name and the line" {
+  row = each(
+    `"12.0",5,blue`,
+    `"10,20,blue`,
+    `"10,20",blue`,
+    `1"0,20,blue`,
+    `""10"",20,blue`,
+    `10,20,""`,
+  )
+
+  open_in_week2("r.csv", "x,y,group\n{row}\n")
+  expect stops_with("line 2 of r.csv")
+}
+
+test "a quoted heading with another column is refused at its line" {
+  open_in_week2("r.csv", `"","x","y"` + "\n1,10,20\n")
+  expect stops_with("line 1 of r.csv")
+}
