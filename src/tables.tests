@@ -1,3 +1,4 @@
+import random
 import ./designs
 import ./helpers { at }
 
@@ -53,4 +54,48 @@ test "any line is blank, or one point, or refused" (line: Text) {
   }
 
   expect data.size == if line.is_blank() { 1 } else { 2 }
+}
+
+fn outcome(text: Str) -> (List<Point>, Mistake?) {
+  data = parse(text) catch mistake { return ([], mistake) }
+  (data, none)
+}
+
+test "a pair of quotes around any cells changes neither the points nor the mistake" (
+  data: List<Point>,
+  spoiled: (u8, Text)?,
+  seed: Int,
+) {
+  var cells =
+    designs.to_table(data).lines().flat_map(line => line.split(',').map(cell => copy cell))
+  if spoiled is some((place, text)) {
+    cells[place % cells.size] = text.replace(`"`, "").replace(",", "").replace("\n", "")
+
+    // A byte-order mark belongs to the file, and not to its first cell.
+    cells[0] = cells[0].replace("\u{feff}", "")
+  }
+
+  var rng = random.new(seed)
+  quoted = cells.map(cell => [cell, "\"{cell}\"", " \" {cell}\t\" "][rng.below(3)])
+  [plain, wrapped] = [cells, quoted].map(all => all.chunks(3).map(row => row.join(",")).join("\n"))
+    else panic("there are two")
+  expect outcome(wrapped) == outcome(plain)
+}
+
+test "any other quote is refused at its line" (point: Point, places: List<u8>) {
+  var lines = designs.to_table([point]).lines().map(line => copy line)
+  index = each(0, 1)
+  for place in places.first_items(4) { lines[index].insert(place % (lines[index].size + 1), `"`) }
+
+  is_right = lines[index].split(',').all(cell => {
+    bare = cell.replace(`"`, "")
+    cell == bare or cell == "\"{bare}\""
+  })
+
+  (data, mistake) = outcome(lines.join("\n"))
+  if is_right {
+    expect data == [Point { ..point, is_locked: false }]
+  } else {
+    expect mistake is some(:bad_line(number, _)) and number == index + 1
+  }
 }
