@@ -16,7 +16,7 @@ There are none.
 10. No keys ever move, erase or recolor a locked point, and every table saved for its challenge holds it.
 11. `added` and `removed` depend only on the starting points and the current ones, so I can work them out again from a saved table.
 12. Changing challenges never loses a point, and nothing done on one plot changes another.
-13. A table that opens puts exactly its points on the plot, one for each row.
+13. A table that opens puts exactly its points on the plot, one for each row, with or without quotes.
 14. With the same lesson, any saved table that has points opens on its own challenge, and meets it.
 15. Opening a table never changes the table.
 16. `q` never quits without asking while a plot has unsaved points, or its last step cleared them away.
@@ -56,7 +56,8 @@ There are none.
 - A mistake in a file of challenges stops the program with its line number and exit code 2.
 - So does a table that's unreadable, has no points, or has a bad heading or row. The message names the table, and the bad line's number if there is one, counting blank lines.
 - A table's name may lead out of the folder of the file of challenges, as `../designs/free-play-1.csv` does, or be a whole path.
-- No row of a table is rounded, clamped or skipped. Coordinates are plain digits, and headings and colors are in lower case, so `12.0`, `Blue`, a cell in quotes and a row of only commas are all refused.
+- No row of a table is rounded, clamped or skipped. Coordinates are plain digits, and headings and colors are in lower case, so `12.0`, `Blue` and a row of only commas are all refused.
+- Wherever a table is read, any cell may be wrapped in one pair of double quotes, and what's inside follows the same rules. Spaces are ignored on both sides of a quote. Any other quote makes its line a bad one, and a line of just `""` is a bad row and not a blank line. Saved tables have no quotes.
 - An opened table keeps the order of its rows. Each of the challenge's locked points locks the first free row with its position and color, wherever that is in the table.
 - A table that lacks one of its challenge's locked points is refused, with exit code 2 and a message that names the point.
 - The number in front of an opened table's name may have leading zeros, so `02-ann.csv` opens on challenge 2. Any digits before a hyphen count, so `2027-01-08.csv` is refused for having no such challenge.

@@ -85,7 +85,7 @@ Then run:
 
 Type `2*` and then Space to solve the first, and `e` to save it. For the second, press `n`, go to (90, 10) and press `x`.
 
-A challenge may have any number of `start:` lines, whose points the student may change, and `locked:` lines, whose points they can't. Each names a table, relative to the folder of the file of challenges. Together these are its starting points, in the order listed. You can draw a table in free play, or save one from a spreadsheet as CSV. With the heading `x,y`, every point is blue. A table that can't be read exactly stops the program, with its name and the bad line's number.
+A challenge may have any number of `start:` lines, whose points the student may change, and `locked:` lines, whose points they can't. Each names a table, relative to the folder of the file of challenges. Together these are its starting points, in the order listed. You can draw a table in free play, or save one from a spreadsheet as CSV. With the heading `x,y`, every point is blue. Any cell may be in double quotes, as in `10,20,"blue"`. A table that can't be read exactly stops the program, with its name and the bad line's number.
 
 Such a challenge has its own plot and undo history. A lone locked point is hollow, as in `○`. The sidebar gives the starting points' numbers under `start`, and their line stays on the plot, faintly.
 
@@ -135,5 +135,5 @@ The proofs don't rule out a crash. Coordinates are always whole numbers from 0 t
 - That a saved table opens on its own challenge and meets it, for generated starting points and keys, and that an opened table's file stays as it was.
 - Saving, which is simulated with crashes, disk faults, several students at once, and classmates whose saves have stalled. A script judges the built program's tables again in Python.
 - That the examples above run as shown, and that a table of 10,500 points opens and is saved with the same bytes, whether by `start:` or by `--open`.
-- Reading challenges and their tables, and that each built-in one can be solved from the keyboard, and refuses some near misses.
+- Reading challenges and their tables, with or without quotes, and that each built-in one can be solved from the keyboard, and refuses some near misses.
 - The cursor, the help, the notices and the sidebar's scrolling.

@@ -6,6 +6,7 @@ pub table Problem | message: LogLine {
   wrong_width     | "expected one cell for each column of the heading"
   bad_coordinate  | "expected x and y to be whole numbers from 0 to 100"
   bad_group       | "expected blue, orange, green or pink"
+  stray_quote     | "expected quotes only as one pair around a whole cell, with no comma inside"
 }
 
 pub type Mistake = no_points | bad_line(line_number: Int, Problem)
@@ -14,7 +15,10 @@ pub fn parse(text: Str) -> List<Point> {
   var data = List<Point>(), width: Size? = none
   for index, line in text.trim_prefix("\u{feff}").lines() {
     if line.is_blank() { continue }
-    cells = line.split(',').map(cell => cell.trim())
+    cells = line.split(',').map(cell => unquoted(cell)) catch problem {
+      fail Mistake.bad_line(index + 1, problem)
+    }
+
     if width is some(columns) {
       point = parse_row(cells, columns) catch problem { fail Mistake.bad_line(index + 1, problem) }
       data.push(point)
@@ -27,6 +31,13 @@ pub fn parse(text: Str) -> List<Point> {
 
   if data.is_empty() { fail Mistake.no_points }
   data
+}
+
+// No good cell has a comma or a quote in it, so a line can be split before its quotes are read.
+fn unquoted(cell: Str) -> Str {
+  inside = cell.trim().strip_prefix(`"`)?.strip_suffix(`"`) else cell
+  if inside.contains(`"`) { fail Problem.stray_quote }
+  inside.trim()
 }
 
 fn parse_row(cells: [Str], columns: Size) -> Point {

@@ -28,6 +28,9 @@ test "a bad row is reported with its line, and never rounded, clamped or skipped
     ("10,40", Problem.wrong_width),
     ("10,40,blue,", Problem.wrong_width),
     ("# a remark", Problem.wrong_width),
+    (`""`, Problem.wrong_width),
+    (`"10,40",blue`, Problem.stray_quote),
+    (`10,40,"`, Problem.stray_quote),
   )
 
   expect parse("x,y,group\n\n1,2,blue\n{row}\n3,4,blue\n") fails Mistake.bad_line(4, problem)
