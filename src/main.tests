@@ -282,3 +282,24 @@ test "a quoted heading with another column is refused at its line" {
   open_in_week2("r.csv", `"","x","y"` + "\n1,10,20\n")
   expect stops_with("line 1 of r.csv")
 }
+
+fn give_lesson_with(apostrophe: [u8]) {
+  give_week2()
+  Fs.files["week2/lesson.txt"] = concat([
+    "title: One\ngoal: n > 1\n\ntitle: Two\nbrief: Don",
+    apostrophe,
+    "t stop.\ngoal: n > 2\n",
+  ])
+}
+
+test "a lesson that isn't UTF-8 stops the program with the line, and what to do" {
+  give_lesson_with([0x92])
+  expect stops_with("line 5 of the challenges") and stops_with("must be saved as UTF-8")
+}
+
+test "a lesson that's UTF-8 shows its curly apostrophe" {
+  give_lesson_with("’")
+  Stdin.after(1s, "n")
+  Stdin.after(2s, "q")
+  expect main() == 0 and last_screen().contains("Don’t stop.")
+}
