@@ -303,3 +303,19 @@ test "a lesson that's UTF-8 shows its curly apostrophe" {
   Stdin.after(2s, "q")
   expect main() == 0 and last_screen().contains("Don’t stop.")
 }
+
+// A sequence that's cut short, too long for its character, a surrogate, or never UTF-8 at all.
+const not_utf8: List<List<u8>> = [[0xe2, 0x80], [0xc0, 0xaf], [0xed, 0xa0, 0x80], [0x92], [0xff]]
+
+test "whatever a lesson's lines are, the first that isn't UTF-8 is the one reported" (
+  before: List<Text>,
+  start: Text,
+  rest: List<u8>,
+  kind: u8,
+) {
+  give_week2()
+  (ending, comment) = each(("\n", ""), ("\r\n", "# "))
+  good = before.map(line => line + ending).join("") + comment + start
+  Fs.files["week2/lesson.txt"] = concat([good, not_utf8[kind % not_utf8.size], ending, rest])
+  expect stops_with("line {good.count("\n") + 1} of the challenges: this line isn't UTF-8")
+}
