@@ -53,8 +53,8 @@ There are none.
 - `q` asks first if any plot has unsaved points. It also asks if a plot is empty or has just its starting points, and undoing its last step would bring back unsaved ones, whichever key took them away. The question then says that undo brings them back. It looks back only one step, but dragging points in hand back to the start counts as one.
 - If `q` asks about a plot that's out of sight, the question lists the plots, and calls the shared one Free play. Ctrl-C quits at once without asking, and unsaved points are lost, as they are when the terminal closes.
 - Any key closes the help or that question, except Page Up, Page Down and those with Ctrl or Alt. Alt and a letter is always read as two keys, Esc and that letter.
-- A mistake in a file of challenges stops the program with its line number and exit code 2.
-- So does a table that's unreadable, has no points, or has a bad heading or row. The message names the table, and the bad line's number if there is one, counting blank lines.
+- A mistake in a file of challenges stops the program with its line number and exit code 2. The first line that isn't UTF-8, even a comment, is reported ahead of any other mistake, with a message that the lesson must be saved as UTF-8.
+- The program also stops with exit code 2 for a table that's unreadable, has no points, or has a bad heading or row. The message names the table, and the bad line's number if there is one, counting blank lines.
 - A table's name may lead out of the folder of the file of challenges, as `../designs/free-play-1.csv` does, or be a whole path.
 - No row of a table is rounded, clamped or skipped. Coordinates are plain digits, and headings and colors are in lower case, so `12.0`, `Blue` and a row of only commas are all refused.
 - Wherever a table is read, any cell may be wrapped in one pair of double quotes, and what's inside follows the same rules. Spaces are ignored on both sides of a quote. Any other quote makes its line a bad one, and a line of just `""` is a bad row and not a blank line. Saved tables have no quotes.

@@ -34,7 +34,7 @@ For a first try, type `c2m*` and then Space. That stamps a cloud, and adds one o
 A design is saved as `designs/1-uphill-1.csv`, with the columns `x,y,group`. That's the challenge's number in the sidebar, its title, and the next free number. Free play has no number in front, as in `free-play-1.csv`.
 
 ## Writing challenges
-Put them in a file, such as week1.txt:
+Put them in a file that's saved as UTF-8, such as week1.txt:
 
     title: Two stories
     brief: Both groups fall, but together they rise.

@@ -6,6 +6,7 @@ import ./points { Group, Point }
 const built_in_text: [u8] = embed "challenges.txt"
 
 pub table Problem | message: LogLine {
+  not_utf8        | "this line isn't UTF-8 text, and the lesson must be saved as UTF-8"
   unknown_line    | "expected a line that starts with title:, brief:, goal:, start: or locked:"
   no_title        | "a challenge has to start with a title"
   no_goals        | "this challenge has no goals"
@@ -21,6 +22,13 @@ pub data Mistake { line_number: Int, problem: Problem }
 
 pub fn built_in() -> List<Challenge> {
   parse(built_in_text.utf8_lossy()) catch _ { panic("the built-in challenges are valid") }
+}
+
+pub fn decode(contents: [u8]) -> Str {
+  if contents.utf8() is some(text) { return text }
+  index = contents.split('\n').list().find_where(line => line.utf8() is none)
+    else panic("a line break is never a part of another character")
+  fail Mistake { line_number: index + 1, problem: :not_utf8 }
 }
 
 // Reads challenges that have no tables.

@@ -27,7 +27,7 @@ Options is cli.Cli {
 }
 
 // The only files that it writes are new ones, and those are designs that have been judged.
-claim never uses files except [io.read, io.read_text, io.make_folders, io.save_new]
+claim never uses files except [io.read, io.make_folders, io.save_new]
 claim never uses io.save_new except [designs.save]
 claim never uses designs.save except [view.export]
 
@@ -78,7 +78,8 @@ fn load_table(lesson_file: cli.File, name: Str) -> List<Point> {
 
 fn load_challenges(file: cli.File?) -> List<Challenge> {
   given = file else return lesson.built_in()
-  lesson.parse_with_tables(io.read_text(given.path()), name => load_table(given, name))
+  contents = io.read(given.path())
+  lesson.parse_with_tables(lesson.decode(contents), name => load_table(given, name))
 }
 
 fn open_table(edit app: App, file: cli.File) {
