@@ -115,7 +115,7 @@ The program stops with exit code 2, and says why, if the table can't be read exa
 - **`added` and `removed` count the points with no match** by position and color, one for one. They come from the starting points and the current ones alone, and are never undefined.
 - **No drawing or editing key changes a plot that's out of sight,** or its undo history, and changing the challenge changes no plot. Which challenges share a plot, that a plot begins with all of its starting points, and that `C` brings them back, are only tested.
 - **Opening a table puts just its rows on the plot,** in order, with nothing to undo, and changes no other plot. Each of the challenge's locked points locks one matching row, and no other row is locked. A missing locked point is always noticed, and never reported by mistake. That the program then stops, and which challenge a table's name gives, are only tested.
-- **`q` quits without asking** exactly when every plot is empty, has just its starting points, or matches its last saved design. `e` counts a design as saved only once the save has succeeded. That points in hand count as a change is only tested. That no other key makes a design count as saved isn't proved, and is tested for only some keys.
+- **`q` quits without asking** exactly when no plot has unsaved points, and no plot that's empty or back at its start would get unsaved points back from one undo. Points are unsaved unless they're the plot's starting points or its last saved design. `e` counts a design as saved only once the save has succeeded. That points in hand count as a change, and that each key that takes points away is one step to undo, are only tested. That no other key makes a design count as saved isn't proved, and is tested for only some keys.
 - **No spot would change the slope more than the starred one,** for the overall line or the chosen group's, whichever is shaded. Breaking a tie is only tested.
 
 Three jobs that these rules depend on are only tested:
@@ -136,4 +136,6 @@ The proofs don't rule out a crash. Coordinates are always whole numbers from 0 t
 - Saving, which is simulated with crashes, disk faults, several students at once, and classmates whose saves have stalled. A script judges the built program's tables again in Python.
 - That the examples above run as shown, and that a table of 10,500 points opens and is saved with the same bytes, whether by `start:` or by `--open`.
 - Reading challenges and their tables, with or without quotes, and that each built-in one can be solved from the keyboard, and refuses some near misses.
+- That a lesson's first line that isn't UTF-8 is the one reported.
+- That the question about quitting mentions undo just when a plot was cleared, after generated keys.
 - The cursor, the help, the notices and the sidebar's scrolling.
