@@ -1,6 +1,5 @@
 // A Session runs the view with no terminal.
 import system { FakeDisk }
-import extra/tui { Frame }
 import ./challenge
 import ./helpers { at, line_csv, line_points, locked, stray_points, week2 }
 import ./lesson
@@ -8,26 +7,47 @@ import ./tables
 
 with Fs, Disk, FileInfo, FileControl = FakeDisk.new()
 
+fn built_in() -> App { App.new(lesson.built_in(), seed: 1) }
+fn free_play() -> App { App.new([], seed: 1) }
+
+// Handles what's been sent to the session, and returns its screen.
+fn render(edit session: ui.Session, edit state: App, folder: Path = "designs") -> Text {
+  session
+    .render((edit provider) => with ui.View = edit provider { show(edit state, folder) })
+    .text()
+}
+
 fn type_keys(
   edit state: App,
   typed: Str,
   size: (Int, Int) = (80, 24),
   folder: Path = "designs",
-) -> Frame {
+) -> Text {
   var session = ui.Session.new(size)
   session.send_keys(typed, uses_alt: false)
-  session.render((edit provider) => with ui.View = edit provider { show(edit state, folder) })
+  render(edit session, edit state, folder)
 }
 
-fn screen_after(typed: Str, size: (Int, Int) = (80, 24)) -> Text {
-  var state = App.new(lesson.built_in(), seed: 1)
-  type_keys(edit state, typed, size).text()
+fn screen_after(
+  typed: Str,
+  take state: App = built_in(),
+  size: (Int, Int) = (80, 24),
+  folder: Path = "designs",
+) -> Text {
+  type_keys(edit state, typed, size, folder)
 }
 
 fn data_after(typed: Str) -> List<Point> {
-  var state = App.new(lesson.built_in(), seed: 1)
+  var state = built_in()
   _ = type_keys(edit state, typed)
   state.data()
+}
+
+fn quits_after(typed: Str, take state: App = built_in()) -> Bool {
+  var session = ui.Session.new((80, 24))
+  session.send_keys(typed, uses_alt: false)
+  _ = render(edit session, edit state)
+  session.has_quit()
 }
 
 // Returns what's drawn for a spot. At 80 by 24, a cell is 2.5 units wide and 5 tall.
@@ -63,7 +83,7 @@ test "points that share a cell are counted" {
 }
 
 test "thousands of points are all drawn and counted" {
-  var state = App.new([], seed: 1)
+  var state = free_play()
   for y in 0..=100 by 5 {
     for column in 0..=40 {
       state.move(column * 5 / 2 - state.cursor.x, y - state.cursor.y)
@@ -71,9 +91,9 @@ test "thousands of points are all drawn and counted" {
     }
   }
 
-  expect points_shown(type_keys(edit state, "").text()) == 3 * 21 * 41
+  expect points_shown(type_keys(edit state, "")) == 3 * 21 * 41
   for _ in 0..1000 { state.place() }
-  screen = type_keys(edit state, "").text()
+  screen = type_keys(edit state, "")
   expect screen.contains("1,003 points in this cell")
     and screen.count("n 3583  mean 63.8, 64.0") == 2
 }
@@ -86,25 +106,25 @@ test "the status line counts only the cursor's cell" {
 }
 
 test "a narrow window shrinks the plot, and not the sidebar" {
-  expect screen_after("", (70, 40)).lines()[0].ends_with("· 1/9 Uphill  n next")
-  expect screen_after("", (70, 40)).lines()[16] == "   └0──────25─────50──────75────100"
+  expect screen_after("", size: (70, 40)).lines()[0].ends_with("· 1/9 Uphill  n next")
+  expect screen_after("", size: (70, 40)).lines()[16] == "   └0──────25─────50──────75────100"
 }
 
 test "a small plot has fewer labels" {
-  expect screen_after("", (50, 24)).lines()[6].starts_with("   └0───50──100")
+  expect screen_after("", size: (50, 24)).lines()[6].starts_with("   └0───50──100")
 }
 
 test "a screen of any size can be drawn" (columns: u8, rows: u8) {
-  _ = screen_after(" lk ", (Int(columns), Int(rows)))
+  _ = screen_after(" lk ", size: (Int(columns), Int(rows)))
 }
 
 test "the smallest and largest plots can be drawn with everything on" {
   (last_key, text) = each(("", "HOLDING 15"), ("?", "Draw Your Own"), ("q", "Quit without"))
-  expect screen_after("c2llcmg{last_key}", (300, each(5, 6, 7, 120))).contains(text)
-  expect not screen_after("c2llcmg{last_key}", (300, 4)).contains("HOLDING")
+  expect screen_after("c2llcmg{last_key}", size: (300, each(5, 6, 7, 120))).contains(text)
+  expect not screen_after("c2llcmg{last_key}", size: (300, 4)).contains("HOLDING")
 }
 
-test "a tiny window says what to do" { expect screen_after("", (40, 4)).contains("larger") }
+test "a tiny window says what to do" { expect screen_after("", size: (40, 4)).contains("larger") }
 
 test "one stray point turns the overall trend, and leaves its neighbors' alone" {
   rising = "hj lk lk "
@@ -240,26 +260,26 @@ test "a row that's turned upright stays a column, however long w is pressed" {
 const steep_three = "hjj lkk lkk a"
 
 test "points that were turned into a column have no width to stretch" {
-  var state = App.new([], seed: 1)
+  var state = free_play()
   _ = type_keys(edit state, steep_three + "rrrrr")
   for key in "wwwwwwWW".chars {
-    screen = type_keys(edit state, "{key}").text()
+    screen = type_keys(edit state, "{key}")
     expect state.data() == at([(50, 39), (50, 50), (50, 61)])
     expect screen.contains("A column has no width to stretch")
       and screen.contains("slope undefined")
   }
 
-  expect type_keys(edit state, "tttw").text().contains("A column has no width to stretch")
+  expect type_keys(edit state, "tttw").contains("A column has no width to stretch")
   expect state.data() == at([(50, 35), (50, 50), (50, 65)])
   _ = type_keys(edit state, "TTTRRRRR\r")
   expect state.data() == at([(45, 40), (50, 50), (55, 60)])
 }
 
 test "points that were turned into a row have no height to stretch" {
-  var state = App.new([], seed: 1)
+  var state = free_play()
   _ = type_keys(edit state, "hhj llk llk aRRRRR")
   for key in "ttttttTT".chars {
-    screen = type_keys(edit state, "{key}").text()
+    screen = type_keys(edit state, "{key}")
     expect state.data() == at([(39, 50), (50, 50), (61, 50)])
     expect screen.contains("A row has no height to stretch")
   }
@@ -272,11 +292,9 @@ test "points that were turned past a column, or squeezed into one, still stretch
     ("W".repeat(60) + "r".repeat(72) + "w".repeat(60), at([(45, 40), (50, 50), (55, 60)])),
   )
 
-  var state = App.new([], seed: 1)
+  var state = free_play()
   _ = type_keys(edit state, steep_three)
-  for key in typed.chars {
-    expect type_keys(edit state, "{key}").text().contains("HOLDING 3")
-  }
+  for key in typed.chars { expect type_keys(edit state, "{key}").contains("HOLDING 3") }
 
   expect state.data() == due
 }
@@ -309,7 +327,7 @@ test "in a long lesson, a design is judged by the challenge that it's numbered a
   text = List.filled_by(30, at => "title: Week {at + 1}\ngoal: n = {at + 1}\n").join("")
   var state = App.new(lesson.parse(text), seed: 1)
   for number in 1..=30 {
-    screen = type_keys(edit state, " e").text()
+    screen = type_keys(edit state, " e")
     expect screen.contains("{number}/31 Week {number} ")
     expect screen.contains("Saved {number}-week-{number}-1.csv")
     _ = type_keys(edit state, "n")
@@ -349,8 +367,8 @@ test "the fullest sidebar fits on a standard screen" {
 }
 
 test "a sidebar that doesn't fit can be scrolled" {
-  expect not screen_after("nc2c3c4c1", (80, 16)).contains("◆ pink")
-  expect screen_after("nc2c3c4c1\x1b[6~", (80, 16)).contains("◆ pink")
+  expect not screen_after("nc2c3c4c1", size: (80, 16)).contains("◆ pink")
+  expect screen_after("nc2c3c4c1\x1b[6~", size: (80, 16)).contains("◆ pink")
 }
 
 const page_down = "\x1b[6~"
@@ -359,15 +377,13 @@ const page_down = "\x1b[6~"
 // row.
 fn sidebar_top(edit session: ui.Session, edit state: App, typed: Str) -> Text {
   session.send_keys(typed, uses_alt: false)
-  frame =
-    session.render((edit provider) => with ui.View = edit provider { show(edit state, "designs") })
 
   // In 16 rows, the plot and the gap after it take 30 columns.
-  frame.text().lines()[0].char_list()[30..].map(char => "{char}").join("")
+  render(edit session, edit state).lines()[0].char_list()[30..].map(char => "{char}").join("")
 }
 
 test "n and p show the new title in a sidebar that was scrolled" {
-  var state = App.new(lesson.built_in(), seed: 1), session = ui.Session.new((80, 16))
+  var state = built_in(), session = ui.Session.new((80, 16))
   expect sidebar_top(edit session, edit state, "c2c3c4c").starts_with("1/9 Uphill")
   expect not sidebar_top(edit session, edit state, page_down).contains("Uphill")
   expect not sidebar_top(edit session, edit state, " ").contains("Uphill")
@@ -377,14 +393,11 @@ test "n and p show the new title in a sidebar that was scrolled" {
 }
 
 test "a challenge that's changed while the window is too small starts at its top too" {
-  var state = App.new(lesson.built_in(), seed: 1), session = ui.Session.new((80, 16))
+  var state = built_in(), session = ui.Session.new((80, 16))
   expect not sidebar_top(edit session, edit state, "c2c3c4c{page_down}").contains("Uphill")
   session.resize((40, 3))
   session.send_keys("n")
-  frame =
-    session.render((edit provider) => with ui.View = edit provider { show(edit state, "designs") })
-
-  expect frame.text().contains("Make the window larger")
+  expect render(edit session, edit state).contains("Make the window larger")
   session.resize((80, 16))
   expect sidebar_top(edit session, edit state, "").starts_with("2/9 One bad apple")
 }
@@ -393,7 +406,7 @@ test "a challenge that's changed while the window is too small starts at its top
 test "the title is out of sight only if the sidebar was scrolled since n or p" (
   bursts: List<Choices>,
 ) {
-  var state = App.new(lesson.built_in(), seed: 1), session = ui.Session.new((80, 16))
+  var state = built_in(), session = ui.Session.new((80, 16))
   var number = 1, is_scrolled = false
 
   // With these, even free play's sidebar is too tall for the window.
@@ -423,10 +436,10 @@ test "tables for r > 0 and r < 0 have their challenges' numbers" {
   Fs.files["designs/r-0-1.csv"] = copy "an old table".bytes
   text = "title: r > 0\ngoal: r > 0\ntitle: r < 0\ngoal: r < 0"
   var state = App.new(lesson.parse(text), seed: 1)
-  expect type_keys(edit state, " lk e").text().contains("Saved 1-r-0-1.csv in")
-  expect type_keys(edit state, "lk e").text().contains("Saved 1-r-0-2.csv in")
-  expect type_keys(edit state, "Cnhhjj lj e").text().contains("Saved 2-r-0-1.csv in")
-  expect type_keys(edit state, "ne").text().contains("Saved free-play-1.csv in")
+  expect type_keys(edit state, " lk e").contains("Saved 1-r-0-1.csv in")
+  expect type_keys(edit state, "lk e").contains("Saved 1-r-0-2.csv in")
+  expect type_keys(edit state, "Cnhhjj lj e").contains("Saved 2-r-0-1.csv in")
+  expect type_keys(edit state, "ne").contains("Saved free-play-1.csv in")
   expect Fs.files["designs/1-r-0-1.csv"] == "x,y,group\n50,50,blue\n55,55,blue\n"
   expect Fs.files["designs/2-r-0-1.csv"] == "x,y,group\n50,50,blue\n55,45,blue\n"
   expect Fs.files.size == 5 and Fs.files["designs/r-0-1.csv"] == "an old table"
@@ -457,14 +470,10 @@ test "a full disk is reported, and the design stays on the screen" {
   expect screen.contains("Not saved") and screen.contains("n 15")
 }
 
-fn screen_saving_in(folder: Path, typed: Str, size: (Int, Int) = (80, 24)) -> Text {
-  var state = App.new([], seed: 1)
-  type_keys(edit state, typed, size, folder).text()
-}
-
 test "a long folder name doesn't hide why a design wasn't saved" {
   Fs.free_bytes = 0
-  expect screen_saving_in("statistics-101/spring/period-3/week-1/annabel", "ce").contains("full")
+  folder: Path = "statistics-101/spring/period-3/week-1/annabel"
+  expect screen_after("ce", free_play(), folder: folder).contains("full")
 }
 
 // With fewer than 42 columns there's no plot.
@@ -482,7 +491,7 @@ test "all of the status can be read" (columns: WindowWidth, length: NameLength) 
   )
 
   if status.ends_with("full") { Fs.free_bytes = 0 }
-  screen = screen_saving_in("./{folder}", typed, (columns, each(10, 24)))
+  screen = screen_after(typed, free_play(), size: (columns, each(10, 24)), folder: "./{folder}")
 
   // A row may break anywhere.
   expect screen.words().list().join("").contains(status.words().list().join(""))
@@ -499,28 +508,15 @@ test "any key closes a dialog and does nothing else, with or without Shift" (key
   opener = each("?", "q")
   if key is :page_up | :page_down or (opener == "q" and key is :char('y')) { return }
 
-  var state = App.new(lesson.built_in(), seed: 1), session = ui.Session.new((80, 24))
+  var state = built_in(), session = ui.Session.new((80, 24))
   session.send_keys("c{opener}")
   session.send_event(:key(key, each(:plain, :shift)))
-  frame =
-    session.render((edit provider) => with ui.View = edit provider { show(edit state, "designs") })
-
-  expect frame.text() == screen_after("c") and not session.has_quit()
+  expect render(edit session, edit state) == screen_after("c") and not session.has_quit()
 }
 
 test "q asks first only if points would be lost" {
   expect screen_after(each("cq", "pce q", "pcegkq")).contains("Quit without saving")
   expect not screen_after(each("q", "pceq", "cqn")).contains("Quit without saving")
-}
-
-fn quits_after(typed: Str, take start: App = App.new(lesson.built_in(), seed: 1)) -> Bool {
-  var state = start, session = ui.Session.new((80, 24))
-  session.send_keys(typed, uses_alt: false)
-  _ = session.render((edit provider) => with ui.View = edit provider {
-    show(edit state, "designs")
-  })
-
-  session.has_quit()
 }
 
 test "only y gives up unsaved points" {
@@ -570,8 +566,8 @@ fn points_shown(screen: Str) -> Int? {
 test "whatever is typed, every point shows, and all of it can be undone" (choices: Choices) {
   alphabet = "hjklHJKL1234 scv[]xXCuUdbgarRwWtTm*np\r".char_list()
   typed = choices.map(choice => "{alphabet[choice % alphabet.size]}").join("")
-  var state = App.new(lesson.built_in(), seed: 1)
-  shown = points_shown(type_keys(edit state, typed).text())
+  var state = built_in()
+  shown = points_shown(type_keys(edit state, typed))
   expect shown is none or shown == state.data().size
   _ = type_keys(edit state, "u".repeat(choices.size))
   expect state.data().is_empty()
@@ -580,25 +576,20 @@ test "whatever is typed, every point shows, and all of it can be undone" (choice
 // Goes from (50, 50) to (90, 10).
 const to_stray = "lj".repeat(8)
 
-fn week2_after(typed: Str) -> Text {
-  var state = week2()
-  type_keys(edit state, typed).text()
-}
-
 test "erasing the stray solves it, C brings back the start, and u solves it again" {
   var state = week2()
-  opened = type_keys(edit state, "n").text()
+  opened = type_keys(edit state, "n")
   expect opened.contains("all    n 6") and opened.contains("slope -0.357  r -0.434")
-  solved = type_keys(edit state, "{to_stray}x").text()
+  solved = type_keys(edit state, "{to_stray}x")
   for text in ["✓ added = 0  0", "✓ removed = 1  1", "✓ blue removed = 0  0", "Solved!"] {
     expect solved.contains(text)
   }
 
   _ = type_keys(edit state, "e")
   expect Fs.files["designs/2-find-the-stray-1.csv"] == line_csv
-  expect type_keys(edit state, "C").text().contains("Back to the starting points")
+  expect type_keys(edit state, "C").contains("Back to the starting points")
   expect state.data() == line_points + stray_points
-  expect type_keys(edit state, "u").text().contains("Solved!")
+  expect type_keys(edit state, "u").contains("Solved!")
 }
 
 test "added and removed follow held points, colors and stacks" {
@@ -613,7 +604,7 @@ test "added and removed follow held points, colors and stacks" {
   ]
 
   for (typed, added, removed, blue) in steps {
-    screen = type_keys(edit state, typed).text()
+    screen = type_keys(edit state, typed)
     expect screen.contains("added = 0  {added}") and screen.contains("removed = 1  {removed}")
     expect screen.contains("blue removed = 0  {blue}")
   }
@@ -621,11 +612,11 @@ test "added and removed follow held points, colors and stacks" {
 
 test "a challenge with a table keeps its own points and undo history" {
   var state = week2()
-  expect type_keys(edit state, " ").text().contains("all    n 6")
-  expect type_keys(edit state, "nu").text().contains("nothing to undo")
-  expect type_keys(edit state, "n").text().contains("3/4 Anything") and state.data().is_empty()
-  expect type_keys(edit state, " n").text().contains("Free play") and state.data() == at([(50, 50)])
-  expect type_keys(edit state, "eq").text().contains("Unsaved: 1/4 Topple it")
+  expect type_keys(edit state, " ").contains("all    n 6")
+  expect type_keys(edit state, "nu").contains("nothing to undo")
+  expect type_keys(edit state, "n").contains("3/4 Anything") and state.data().is_empty()
+  expect type_keys(edit state, " n").contains("Free play") and state.data() == at([(50, 50)])
+  expect type_keys(edit state, "eq").contains("Unsaved: 1/4 Topple it")
   _ = type_keys(edit state, "\rn")
   expect state.data() == locked(line_points) + at([(50, 50)])
   _ = type_keys(edit state, "u")
@@ -645,26 +636,26 @@ test "q doesn't ask about a plot that's empty, its start or its last saved desig
 
 test "q asks if the last step took unsaved points back to the start, or erased the last of them" {
   typed = each("n Cq", "nx q", "n]]]]]X{to_stray}xq")
-  expect not quits_after(typed, week2()) and week2_after(typed).contains(undo_hint)
+  expect not quits_after(typed, week2()) and screen_after(typed, week2()).contains(undo_hint)
 }
 
 test "points in hand don't keep q from asking about cleared ones" {
   // The second drags a moved point back to where it started.
   typed = each("n Cdq", "ndl\rdhq")
-  expect not quits_after(typed, week2()) and week2_after(typed).contains(undo_hint)
+  expect not quits_after(typed, week2()) and screen_after(typed, week2()).contains(undo_hint)
 }
 
 test "a cleared plot that's out of sight is listed, unless its design was saved" {
   readme_lesson = App.new(week2().challenges[..2], seed: 1)
   var state = copy readme_lesson
-  screen = type_keys(edit state, "2* Cnq").text()
+  screen = type_keys(edit state, "2* Cnq")
   expect screen.contains("Unsaved: 1/3 Topple it") and screen.count("Unsaved") == 1
   expect screen.contains(undo_hint) and quits_after("2* eCnq", readme_lesson)
 }
 
 test "the question lists the unsaved plots if one of them is out of sight" {
-  expect not week2_after(" q").contains("Unsaved")
-  screen = week2_after(" nn q")
+  expect not screen_after(" q", week2()).contains("Unsaved")
+  screen = screen_after(" nn q", week2())
   expect screen.contains("Unsaved: 1/4 Topple it") and screen.contains("Unsaved: 4/4 Free play")
   expect screen.count("Unsaved") == 2
 }
@@ -685,7 +676,7 @@ test "after any keys, q asks just if a plot has unsaved points, or u would bring
   var state = App.new(week2().challenges[..2], seed: 1), saved = List.filled(3, List<Point>())
   for choice in choices {
     key = alphabet[choice % alphabet.size]
-    if type_keys(edit state, "{key}").text().contains("Saved ") and key == 'e' {
+    if type_keys(edit state, "{key}").contains("Saved ") and key == 'e' {
       saved[state.challenge_index] = state.data()
     }
 
@@ -702,7 +693,7 @@ test "after any keys, q asks just if a plot has unsaved points, or u would bring
     }
 
     var asked = copy state
-    screen = type_keys(edit asked, "q").text()
+    screen = type_keys(edit asked, "q")
     expect quits_after("q", state) != is_at_risk
     expect screen.contains("Quit without") == is_at_risk
       and screen.contains(undo_hint) == is_cleared
@@ -712,35 +703,35 @@ test "after any keys, q asks just if a plot has unsaved points, or u would bring
 test "a key that finds only locked points changes nothing, and says so" {
   var state = week2()
   expect type_keys(edit state, each("x", "X", "d", "\r", "b", "g", "a"))
-    .text()
     .contains("points are locked")
   expect state.data() == locked(line_points) and state.held is none
-  expect type_keys(edit state, "u").text().contains("nothing to undo")
+  expect type_keys(edit state, "u").contains("nothing to undo")
 }
 
 test "a key that finds no point at all, or an unlocked one, doesn't speak of locks" {
-  expect not week2_after(each(to_stray, " ") + each("x", "X", "d", "b")).contains("are locked")
-  expect week2_after("2g").contains("There are no orange points")
+  expect not screen_after(each(to_stray, " ") + each("x", "X", "d", "b"), week2())
+    .contains("are locked")
+  expect screen_after("2g", week2()).contains("There are no orange points")
 }
 
 test "erasing and picking up pass over locked points" {
   var state = week2()
-  expect type_keys(edit state, " ").text().contains("✓ added = 1  1")
+  expect type_keys(edit state, " ").contains("✓ added = 1  1")
   _ = type_keys(edit state, "al\r")
   expect state.data() == locked(line_points) + at([(55, 50)])
   _ = type_keys(edit state, "hx")
   expect state.data() == locked(line_points)
-  expect not type_keys(edit state, "uuu").text().contains("nothing to undo")
-  expect type_keys(edit state, "u").text().contains("nothing to undo")
+  expect not type_keys(edit state, "uuu").contains("nothing to undo")
+  expect type_keys(edit state, "u").contains("nothing to undo")
   expect state.data() == locked(line_points)
 }
 
 test "one point topples a locked line, and the table holds them all" {
   var state = week2()
-  opened = type_keys(edit state, "").text()
+  opened = type_keys(edit state, "")
   expect opened.contains("all    n 5") and opened.contains("slope +0.500  r +1.000")
   expect opened.contains("✗ added = 1  0")
-  toppled = type_keys(edit state, "2* ").text()
+  toppled = type_keys(edit state, "2* ")
   expect toppled.contains("slope -0.514  r -0.583") and toppled.contains("Solved!")
   expect toppled.contains("─ start  n 5") and toppled.count("slope +0.500  r +1.000") == 2
   expect glyph_at(toppled, 0, 25) is '⠁'..='⣿' and glyph_at(toppled, 100, 75) is '⠁'..='⣿'
@@ -750,20 +741,21 @@ test "one point topples a locked line, and the table holds them all" {
 }
 
 test "the status line says how many of the cell's points are locked" {
-  expect week2_after("").contains("1 point in this cell, 1 locked")
-  expect week2_after(" ").contains("2 points in this cell, 1 locked")
-  expect week2_after(each("l ", "n")).lines()[22].ends_with("1 point in this cell")
+  expect screen_after("", week2()).contains("1 point in this cell, 1 locked")
+  expect screen_after(" ", week2()).contains("2 points in this cell, 1 locked")
+  expect screen_after(each("l ", "n"), week2()).lines()[22].ends_with("1 point in this cell")
 }
 
 test "a locked point has a mark that the help explains" {
-  expect glyph_at(week2_after(""), 30, 40) == '○' and glyph_at(week2_after("n"), 30, 40) == '●'
-  expect week2_after("?").contains("○ △ □ ◇ one locked point")
+  expect glyph_at(screen_after("", week2()), 30, 40) == '○'
+    and glyph_at(screen_after("n", week2()), 30, 40) == '●'
+  expect screen_after("?", week2()).contains("○ △ □ ◇ one locked point")
 }
 
 test "starting points with no slope have no line, and say so" {
   start = at([(10, 20), (10, 20), (10, 30)])
   var state = App.new([challenge.Challenge { title: "Sheet", start }], seed: 1)
-  screen = type_keys(edit state, "").text()
+  screen = type_keys(edit state, "")
   expect glyph_at(screen, 10, 20) == '2' and glyph_at(screen, 10, 30) == '●'
 
   // That's for all of the points, the start and the blue ones.
@@ -772,8 +764,8 @@ test "starting points with no slope have no line, and say so" {
 }
 
 test "the shared plot shows no start, and the help explains the faint line" {
-  expect not week2_after("nn").contains("start")
-  expect week2_after("?").contains("faint   the starting points' line")
+  expect not screen_after("nn", week2()).contains("start")
+  expect screen_after("?", week2()).contains("faint   the starting points' line")
 }
 
 fn week2_opened(number: Size, rows: [Point]) -> App {
@@ -784,13 +776,13 @@ fn week2_opened(number: Size, rows: [Point]) -> App {
 
 test "an opened table is judged against the lesson's start, with nothing to undo or to lose" {
   var state = week2_opened(2, line_points)
-  screen = type_keys(edit state, "").text()
+  screen = type_keys(edit state, "")
   for text in ["2/4 Find the stray", "✓ added = 0  0", "✓ removed = 1  1", "Solved!"] {
     expect screen.contains(text)
   }
 
   expect screen.contains("─ start  n 6") and screen.contains("slope -0.357  r -0.434")
-  expect type_keys(edit state, "u").text().contains("nothing to undo")
+  expect type_keys(edit state, "u").contains("nothing to undo")
   expect state.data() == line_points and quits_after("q", state)
 }
 
@@ -798,15 +790,15 @@ test "a student carries on from an opened table, and C brings back the lesson's 
   var state = week2_opened(2, line_points)
   _ = type_keys(edit state, "C")
   expect state.data() == line_points + stray_points
-  expect type_keys(edit state, "u").text().contains("Solved!")
-  screen = type_keys(edit state, "x").text()
+  expect type_keys(edit state, "u").contains("Solved!")
+  screen = type_keys(edit state, "x")
   expect screen.contains("✗ removed = 1  2") and screen.contains("✗ blue removed = 0  1")
   expect not quits_after("q", state)
 }
 
 test "a table that misses a goal opens with its cross, and isn't saved" {
   var state = week2_opened(2, line_points + at([(80, 65)]))
-  screen = type_keys(edit state, "e").text()
+  screen = type_keys(edit state, "e")
   expect screen.contains("all    n 6") and screen.contains("slope +0.500  r +1.000")
   expect screen.contains("✗ added = 0  1") and screen.contains("Not saved")
   expect Fs.files.size == 0 and quits_after("q", state)
@@ -814,16 +806,16 @@ test "a table that misses a goal opens with its cross, and isn't saved" {
 
 test "a table for a challenge with no table of its own opens on the shared plot" {
   var state = week2_opened(3, line_points)
-  screen = type_keys(edit state, "").text()
+  screen = type_keys(edit state, "")
   expect screen.contains("3/4 Anything") and screen.contains("Solved!")
-  expect type_keys(edit state, "n").text().contains("Free play") and state.data() == line_points
-  expect type_keys(edit state, "pp").text().contains("2/4 Find the stray")
+  expect type_keys(edit state, "n").contains("Free play") and state.data() == line_points
+  expect type_keys(edit state, "pp").contains("2/4 Find the stray")
   expect state.data() == line_points + stray_points and quits_after("q", state)
 }
 
 test "an opened table's locked points are locked again, and its rows keep their order" {
   var state = week2_opened(1, at([(1, 100)], :orange) + line_points.reversed())
-  expect type_keys(edit state, "x").text().contains("points are locked")
+  expect type_keys(edit state, "x").contains("points are locked")
   _ = type_keys(edit state, "Cue")
   expect Fs.files["designs/1-topple-it-1.csv"]
     == "x,y,group\n1,100,orange\n70,60,blue\n60,55,blue\n50,50,blue\n40,45,blue\n30,40,blue\n"
