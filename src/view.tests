@@ -4,56 +4,12 @@ import ./challenge
 import ./helpers { at, line_csv, line_points, locked, stray_points, week2 }
 import ./lesson
 import ./tables
+import ./typing {
+  Choices, built_in, data_after, free_play, glyph_at, quits_after, render, screen_after, to_stray,
+  type_keys,
+}
 
 with Fs, Disk, FileInfo, FileControl = FakeDisk.new()
-
-fn built_in() -> App { App.new(lesson.built_in(), seed: 1) }
-fn free_play() -> App { App.new([], seed: 1) }
-
-// Handles what's been sent to the session, and returns its screen.
-fn render(edit session: ui.Session, edit state: App, folder: Path = "designs") -> Text {
-  session
-    .render((edit provider) => with ui.View = edit provider { show(edit state, folder) })
-    .text()
-}
-
-fn type_keys(
-  edit state: App,
-  typed: Str,
-  size: (Int, Int) = (80, 24),
-  folder: Path = "designs",
-) -> Text {
-  var session = ui.Session.new(size)
-  session.send_keys(typed, uses_alt: false)
-  render(edit session, edit state, folder)
-}
-
-fn screen_after(
-  typed: Str,
-  take state: App = built_in(),
-  size: (Int, Int) = (80, 24),
-  folder: Path = "designs",
-) -> Text {
-  type_keys(edit state, typed, size, folder)
-}
-
-fn data_after(typed: Str) -> List<Point> {
-  var state = built_in()
-  _ = type_keys(edit state, typed)
-  state.data()
-}
-
-fn quits_after(typed: Str, take state: App = built_in()) -> Bool {
-  var session = ui.Session.new((80, 24))
-  session.send_keys(typed, uses_alt: false)
-  _ = render(edit session, edit state)
-  session.has_quit()
-}
-
-// Returns what's drawn for a spot. At 80 by 24, a cell is 2.5 units wide and 5 tall.
-fn glyph_at(screen: Str, x: Int, y: Int) -> Char {
-  screen.lines()[20 - y / 5].pad_end(80).char_list()[4 + x * 2 / 5]
-}
 
 const whole_screen: [u8] = embed "screen.txt"
 
@@ -514,41 +470,10 @@ test "any key closes a dialog and does nothing else, with or without Shift" (key
   expect render(edit session, edit state) == screen_after("c") and not session.has_quit()
 }
 
-test "q asks first only if points would be lost" {
-  expect screen_after(each("cq", "pce q", "pcegkq")).contains("Quit without saving")
-  expect not screen_after(each("q", "pceq", "cqn")).contains("Quit without saving")
-}
-
-test "only y gives up unsaved points" {
-  expect quits_after(each("q", "cqy", "pceq", "pce uq", "cCqy"))
-  expect not quits_after(each("cq", "cqn", "cqq", "cq\r", "cy", "cqny", "ceq"))
-  expect screen_after("cq").contains("Press y to quit")
-}
-
-const undo_hint = "undo brings them back"
-
-test "q asks about points that were just cleared away, and u brings them back" {
-  expect screen_after(each("cCq", "cCCq", "cCuUq", " Xq", " xq")).contains(undo_hint)
-  expect not quits_after(each("cCq", "cCCq", "cCuUq", " Xq", " xq", " hhhhh Xq"))
-  expect data_after("cCq u") == data_after("c") and data_after("c").size == 15
-  expect not screen_after(each("cq", " hhhhh Xq")).contains(undo_hint)
-}
-
-test "q quits at once if undo would bring back nothing that's unsaved" {
-  expect quits_after(each("Cq", "cuq", "pceCq"))
-}
-
-test "points that couldn't be saved are still unsaved" {
-  Fs.free_bytes = 0
-  expect not quits_after("pceq")
-}
-
 test "a key that closes a dialog doesn't save" {
   _ = screen_after(each("pc?e", "pcqe"))
   expect Fs.files.size == 0
 }
-
-type Choices = List<u8> where it.size <= 40
 
 // Adds up what the plot shows, or returns none if a cell has too many points for a digit.
 fn points_shown(screen: Str) -> Int? {
@@ -572,9 +497,6 @@ test "whatever is typed, every point shows, and all of it can be undone" (choice
   _ = type_keys(edit state, "u".repeat(choices.size))
   expect state.data().is_empty()
 }
-
-// Goes from (50, 50) to (90, 10).
-const to_stray = "lj".repeat(8)
 
 test "erasing the stray solves it, C brings back the start, and u solves it again" {
   var state = week2()
@@ -621,83 +543,6 @@ test "a challenge with a table keeps its own points and undo history" {
   expect state.data() == locked(line_points) + at([(50, 50)])
   _ = type_keys(edit state, "u")
   expect state.data() == locked(line_points) and quits_after("q", state)
-}
-
-test "q doesn't ask about a plot that's empty, its start or its last saved design" {
-  // Erasing a point and placing it again changes the order, but not the points. From (60, 30), the
-  // largest brush erases all of them.
-  expect quits_after(each("q", "nx Cq", "ndq", "n]]]]]lljjjjXCq", "n{to_stray}xenq"), week2())
-  expect quits_after("n]]]]]lljjjjXq", week2())
-  expect not quits_after(each(" q", " nq", "nxq", "ndlq", "nx2 q", "p nq", " ndq"), week2())
-
-  // A save on one plot doesn't stand for another, even if their points are the same.
-  expect not quits_after("n{to_stray}xnhhhhhhhhhhhhkkkkkk llk llk llk llk eq", week2())
-}
-
-test "q asks if the last step took unsaved points back to the start, or erased the last of them" {
-  typed = each("n Cq", "nx q", "n]]]]]X{to_stray}xq")
-  expect not quits_after(typed, week2()) and screen_after(typed, week2()).contains(undo_hint)
-}
-
-test "points in hand don't keep q from asking about cleared ones" {
-  // The second drags a moved point back to where it started.
-  typed = each("n Cdq", "ndl\rdhq")
-  expect not quits_after(typed, week2()) and screen_after(typed, week2()).contains(undo_hint)
-}
-
-test "a cleared plot that's out of sight is listed, unless its design was saved" {
-  readme_lesson = App.new(week2().challenges[..2], seed: 1)
-  var state = copy readme_lesson
-  screen = type_keys(edit state, "2* Cnq")
-  expect screen.contains("Unsaved: 1/3 Topple it") and screen.count("Unsaved") == 1
-  expect screen.contains(undo_hint) and quits_after("2* eCnq", readme_lesson)
-}
-
-test "the question lists the unsaved plots if one of them is out of sight" {
-  expect not screen_after(" q", week2()).contains("Unsaved")
-  screen = screen_after(" nn q", week2())
-  expect screen.contains("Unsaved: 1/4 Topple it") and screen.contains("Unsaved: 4/4 Free play")
-  expect screen.count("Unsaved") == 2
-}
-
-fn is_untouched(state: App) -> Bool {
-  rows = [state.data(), state.challenge().start[..]].map(data => {
-    data.map(point => (point.x, point.y, Int(point.group))).sorted()
-  })
-
-  rows[0].is_empty() or rows[0] == rows[1]
-}
-
-// This keeps its own record of the saves, and finds what undo brings back by pressing u.
-test "after any keys, q asks just if a plot has unsaved points, or u would bring some back" (
-  choices: Choices,
-) {
-  alphabet = " cxXCuUdlh\rnpe".char_list()
-  var state = App.new(week2().challenges[..2], seed: 1), saved = List.filled(3, List<Point>())
-  for choice in choices {
-    key = alphabet[choice % alphabet.size]
-    if type_keys(edit state, "{key}").contains("Saved ") and key == 'e' {
-      saved[state.challenge_index] = state.data()
-    }
-
-    var probe = copy state, is_at_risk = false, is_cleared = false
-    probe.put_down()
-    for _ in 0..3 {
-      was_untouched = is_untouched(probe)
-      if was_untouched { probe.undo() }
-      if not is_untouched(probe) and probe.data() != saved[probe.challenge_index] {
-        (is_at_risk, is_cleared) = (true, is_cleared or was_untouched)
-      }
-
-      probe.step_challenge(1)
-    }
-
-    var asked = copy state
-    screen = type_keys(edit asked, "q")
-    expect quits_after("q", state) != is_at_risk
-    expect screen.contains("Quit without") == is_at_risk
-      and screen.contains(undo_hint) == is_cleared
-  }
 }
 
 test "a key that finds only locked points changes nothing, and says so" {
