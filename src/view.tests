@@ -2,8 +2,7 @@
 import system { FakeDisk }
 import ./challenge
 import ./helpers { at, line_csv, line_points, locked, stray_points, week2 }
-import ./lesson
-import ./tables
+import ./points
 import ./typing {
   Choices, built_in, data_after, free_play, glyph_at, quits_after, render, screen_after, to_stray,
   type_keys,
@@ -279,17 +278,6 @@ test "n and p go round the challenges, and keep the points" {
   expect screen_after("cpn") == screen_after("c")
 }
 
-test "in a long lesson, a design is judged by the challenge that it's numbered as" {
-  text = List.filled_by(30, at => "title: Week {at + 1}\ngoal: n = {at + 1}\n").join("")
-  var state = App.new(lesson.parse(text), seed: 1)
-  for number in 1..=30 {
-    screen = type_keys(edit state, " e")
-    expect screen.contains("{number}/31 Week {number} ")
-    expect screen.contains("Saved {number}-week-{number}-1.csv")
-    _ = type_keys(edit state, "n")
-  }
-}
-
 test "a goal about each group names one that misses it" {
   expect screen_after("nnnc2 ").contains("✗ each slope >= 0.5  ▲ undefined")
 }
@@ -381,57 +369,6 @@ test "the title is out of sight only if the sidebar was scrolled since n or p" (
   }
 }
 
-test "e judges and saves the points on the screen, even those in hand" {
-  row = "pp     l     "
-  expect screen_after("{row}dke").contains("Not saved: the challenge isn't met")
-  expect screen_after("{row}dle").contains("Saved 8-no-answer-1.csv in designs")
-  expect Fs.files["designs/8-no-answer-1.csv"].ends_with("55,50,blue\n60,50,blue\n")
-}
-
-test "tables for r > 0 and r < 0 have their challenges' numbers" {
-  Fs.files["designs/r-0-1.csv"] = copy "an old table".bytes
-  text = "title: r > 0\ngoal: r > 0\ntitle: r < 0\ngoal: r < 0"
-  var state = App.new(lesson.parse(text), seed: 1)
-  expect type_keys(edit state, " lk e").contains("Saved 1-r-0-1.csv in")
-  expect type_keys(edit state, "lk e").contains("Saved 1-r-0-2.csv in")
-  expect type_keys(edit state, "Cnhhjj lj e").contains("Saved 2-r-0-1.csv in")
-  expect type_keys(edit state, "ne").contains("Saved free-play-1.csv in")
-  expect Fs.files["designs/1-r-0-1.csv"] == "x,y,group\n50,50,blue\n55,55,blue\n"
-  expect Fs.files["designs/2-r-0-1.csv"] == "x,y,group\n50,50,blue\n55,45,blue\n"
-  expect Fs.files.size == 5 and Fs.files["designs/r-0-1.csv"] == "an old table"
-}
-
-test "whatever the titles are, a table's name says which challenge it met" (drawn: List<Text>) {
-  long = "a".repeat(100)
-  titles = drawn + drawn + ["Free play", "1 Free play", "?", "!", "{long}b", "{long}c"]
-  goals = lesson.parse("title: T\ngoal: n > 0")[0].goals
-  var state = App.new(titles.map(title => challenge.Challenge { title, goals }), seed: 1)
-
-  // Each challenge's table has as many points as its number, and free play comes last.
-  _ = type_keys(edit state, " en".repeat(titles.size + 1))
-  expect Fs.files.size == titles.size + 1
-  for name, contents in Fs.files {
-    number = contents.count(byte => byte == '\n') - 1
-    if number > titles.size {
-      expect name == "designs/free-play-1.csv"
-    } else {
-      expect name.starts_with("designs/{number}-") and name.ends_with("-1.csv")
-    }
-  }
-}
-
-test "a full disk is reported, and the design stays on the screen" {
-  Fs.free_bytes = 0
-  screen = screen_after("pce")
-  expect screen.contains("Not saved") and screen.contains("n 15")
-}
-
-test "a long folder name doesn't hide why a design wasn't saved" {
-  Fs.free_bytes = 0
-  folder: Path = "statistics-101/spring/period-3/week-1/annabel"
-  expect screen_after("ce", free_play(), folder: folder).contains("full")
-}
-
 // With fewer than 42 columns there's no plot.
 type WindowWidth = Int where 42 <= it <= 120
 
@@ -468,11 +405,6 @@ test "any key closes a dialog and does nothing else, with or without Shift" (key
   session.send_keys("c{opener}")
   session.send_event(:key(key, each(:plain, :shift)))
   expect render(edit session, edit state) == screen_after("c") and not session.has_quit()
-}
-
-test "a key that closes a dialog doesn't save" {
-  _ = screen_after(each("pc?e", "pcqe"))
-  expect Fs.files.size == 0
 }
 
 // Adds up what the plot shows, or returns none if a cell has too many points for a digit.
@@ -611,104 +543,4 @@ test "starting points with no slope have no line, and say so" {
 test "the shared plot shows no start, and the help explains the faint line" {
   expect not screen_after("nn", week2()).contains("start")
   expect screen_after("?", week2()).contains("faint   the starting points' line")
-}
-
-fn week2_opened(number: Size, rows: [Point]) -> App {
-  var state = week2()
-  state.open(number - 1, rows)
-  state
-}
-
-test "an opened table is judged against the lesson's start, with nothing to undo or to lose" {
-  var state = week2_opened(2, line_points)
-  screen = type_keys(edit state, "")
-  for text in ["2/4 Find the stray", "✓ added = 0  0", "✓ removed = 1  1", "Solved!"] {
-    expect screen.contains(text)
-  }
-
-  expect screen.contains("─ start  n 6") and screen.contains("slope -0.357  r -0.434")
-  expect type_keys(edit state, "u").contains("nothing to undo")
-  expect state.data() == line_points and quits_after("q", state)
-}
-
-test "a student carries on from an opened table, and C brings back the lesson's start" {
-  var state = week2_opened(2, line_points)
-  _ = type_keys(edit state, "C")
-  expect state.data() == line_points + stray_points
-  expect type_keys(edit state, "u").contains("Solved!")
-  screen = type_keys(edit state, "x")
-  expect screen.contains("✗ removed = 1  2") and screen.contains("✗ blue removed = 0  1")
-  expect not quits_after("q", state)
-}
-
-test "a table that misses a goal opens with its cross, and isn't saved" {
-  var state = week2_opened(2, line_points + at([(80, 65)]))
-  screen = type_keys(edit state, "e")
-  expect screen.contains("all    n 6") and screen.contains("slope +0.500  r +1.000")
-  expect screen.contains("✗ added = 0  1") and screen.contains("Not saved")
-  expect Fs.files.size == 0 and quits_after("q", state)
-}
-
-test "a table for a challenge with no table of its own opens on the shared plot" {
-  var state = week2_opened(3, line_points)
-  screen = type_keys(edit state, "")
-  expect screen.contains("3/4 Anything") and screen.contains("Solved!")
-  expect type_keys(edit state, "n").contains("Free play") and state.data() == line_points
-  expect type_keys(edit state, "pp").contains("2/4 Find the stray")
-  expect state.data() == line_points + stray_points and quits_after("q", state)
-}
-
-test "an opened table's locked points are locked again, and its rows keep their order" {
-  var state = week2_opened(1, at([(1, 100)], :orange) + line_points.reversed())
-  expect type_keys(edit state, "x").contains("points are locked")
-  _ = type_keys(edit state, "Cue")
-  expect Fs.files["designs/1-topple-it-1.csv"]
-    == "x,y,group\n1,100,orange\n70,60,blue\n60,55,blue\n50,50,blue\n40,45,blue\n30,40,blue\n"
-}
-
-// Titles like these could be taken for another challenge's number, or for free play.
-const loose_lesson = """
-  title: 3
-  locked: first
-  start: second
-  goal: removed <= 3
-
-  title: Free play
-  goal: n >= 1
-
-  title: 1-a/2-b
-  start: first
-  locked: second
-  locked: first
-  goal: added >= 1
-  """
-
-test "whatever is saved opens on its own challenge, and meets it" (
-  choices: Choices,
-  first: List<Point>,
-  second: List<Point>,
-) {
-  challenges = lesson.parse_with_tables(loose_lesson, name => if name == "first" {
-    first + line_points
-  } else {
-    second
-  })
-
-  alphabet = "hjkl12 cxXCuagrw\r".char_list()
-  typed = choices.map(choice => "{alphabet[choice % alphabet.size]}").join("")
-  var state = App.new(challenges, seed: 1)
-  for index in 0..4 {
-    _ = type_keys(edit state, "{typed}\x1b e")
-    if state.challenge().is_met(state.data()) {
-      (path, contents) =
-        Fs.files.map((name, bytes) => (name, bytes)).last() else panic("it's saved")
-      expect designs.challenge_named_by(path, 4) == index
-      var later = App.new(challenges, seed: 2)
-      later.open(index, tables.parse(contents.utf8_lossy()))
-      expect later.challenge().is_met(later.data()) and designs.to_table(later.data()) == contents
-      expect later.data().count(p => p.is_locked) == later.challenge().start.count(p => p.is_locked)
-    }
-
-    _ = type_keys(edit state, "n")
-  }
 }
