@@ -1,8 +1,10 @@
-// A Session runs the view with no terminal.
+// What the whole screen shows. Each view_*.tests file types into it too, for one subject.
 import system { FakeDisk }
 import ./typing { Choices, built_in, free_play, glyph_at, render, screen_after, type_keys }
 
 with Fs, Disk, FileInfo, FileControl = FakeDisk.new()
+
+// The layout
 
 const whole_screen: [u8] = embed "screen.txt"
 
@@ -10,41 +12,6 @@ const whole_screen: [u8] = embed "screen.txt"
 test "a whole screen" {
   screen = screen_after("hhhhhhjjjj llk llkk 2llllllkkkk  lljjjj hhhhjjjjjj")
   expect screen.lines() == whole_screen.utf8_lossy().lines()
-}
-
-test "each group has its own mark" {
-  screen = screen_after(" 2ll 3kkkk 4hhhh ")
-  expect glyph_at(screen, 50, 50) == '●' and glyph_at(screen, 60, 50) == '▲'
-  expect glyph_at(screen, 60, 70) == '■' and glyph_at(screen, 40, 70) == '◆'
-}
-
-test "points that share a cell are counted" {
-  expect glyph_at(screen_after("  K2 "), 50, 50) == '3'
-  crowded = screen_after(" ".repeat(12))
-  expect glyph_at(crowded, 50, 50) == '#' and crowded.contains("12 points in this cell")
-}
-
-test "thousands of points are all drawn and counted" {
-  var state = free_play()
-  for y in 0..=100 by 5 {
-    for column in 0..=40 {
-      state.move(column * 5 / 2 - state.cursor.x, y - state.cursor.y)
-      for _ in 0..3 { state.place() }
-    }
-  }
-
-  expect points_shown(type_keys(edit state, "")) == 3 * 21 * 41
-  for _ in 0..1000 { state.place() }
-  screen = type_keys(edit state, "")
-  expect screen.contains("1,003 points in this cell")
-    and screen.count("n 3583  mean 63.8, 64.0") == 2
-}
-
-test "the status line counts only the cursor's cell" {
-  scene = "   kk 2llll  "
-  expect screen_after(scene).contains("(70, 60)  brush 15, rising cloud  2 points in this cell")
-  expect screen_after("{scene}hhhh").contains("1 point in this cell")
-  expect not screen_after("{scene}jj").contains("in this cell")
 }
 
 test "a narrow window shrinks the plot, and not the sidebar" {
@@ -67,6 +34,61 @@ test "the smallest and largest plots can be drawn with everything on" {
 }
 
 test "a tiny window says what to do" { expect screen_after("", size: (40, 4)).contains("larger") }
+
+// Points
+
+test "each group has its own mark" {
+  screen = screen_after(" 2ll 3kkkk 4hhhh ")
+  expect glyph_at(screen, 50, 50) == '●' and glyph_at(screen, 60, 50) == '▲'
+  expect glyph_at(screen, 60, 70) == '■' and glyph_at(screen, 40, 70) == '◆'
+}
+
+test "points that share a cell are counted" {
+  expect glyph_at(screen_after("  K2 "), 50, 50) == '3'
+  crowded = screen_after(" ".repeat(12))
+  expect glyph_at(crowded, 50, 50) == '#' and crowded.contains("12 points in this cell")
+}
+
+// Adds up what the plot shows, or returns none if a cell has too many points for a digit.
+fn points_shown(screen: Str) -> Int? {
+  var total = 0
+  for line in screen.lines()[..21] {
+    for glyph in line.pad_end(80).char_list()[4..45] {
+      if glyph == '#' { return none }
+      total += if glyph is '●' | '▲' | '■' | '◆' { 1 } else { Int(glyph.to_digit(10) else 0) }
+    }
+  }
+
+  total
+}
+
+test "thousands of points are all drawn and counted" {
+  var state = free_play()
+  for y in 0..=100 by 5 {
+    for column in 0..=40 {
+      state.move(column * 5 / 2 - state.cursor.x, y - state.cursor.y)
+      for _ in 0..3 { state.place() }
+    }
+  }
+
+  expect points_shown(type_keys(edit state, "")) == 3 * 21 * 41
+  for _ in 0..1000 { state.place() }
+  screen = type_keys(edit state, "")
+  expect screen.contains("1,003 points in this cell")
+    and screen.count("n 3583  mean 63.8, 64.0") == 2
+}
+
+test "whatever is typed, every point shows, and all of it can be undone" (choices: Choices) {
+  alphabet = "hjklHJKL1234 scv[]xXCuUdbgarRwWtTm*np\r".char_list()
+  typed = choices.map(choice => "{alphabet[choice % alphabet.size]}").join("")
+  var state = built_in()
+  shown = points_shown(type_keys(edit state, typed))
+  expect shown is none or shown == state.data().size
+  _ = type_keys(edit state, "u".repeat(choices.size))
+  expect state.data().is_empty()
+}
+
+// Lines, means and shading
 
 test "one stray point turns the overall trend, and leaves its neighbors' alone" {
   rising = "hj lk lk "
@@ -100,6 +122,28 @@ test "a steep line has no gaps" {
   for y in 0..=100 by 5 { expect glyph_at(screen, 50, y) is '⠁'..='⣿' | '●' | '✚' }
 }
 
+test "the shading stars the strongest spot, and a point there does what was promised" {
+  shaded = screen_after("h ll m")
+  expect glyph_at(shaded, 40, 0) == '★' and glyph_at(shaded, 60, 100) == '█'
+  expect shaded.contains("at ★ (41, 0), +2.885")
+  expect screen_after("h ll * ").contains("slope +2.885")
+}
+
+test "m goes from the overall line to the group's, and then off" {
+  expect screen_after("c2m").contains("lowers  overall slope")
+  expect screen_after("c2mm").contains("No shading: the orange slope")
+  expect screen_after("c2mmm") == screen_after("c2")
+}
+
+// The status line and its notices
+
+test "the status line counts only the cursor's cell" {
+  scene = "   kk 2llll  "
+  expect screen_after(scene).contains("(70, 60)  brush 15, rising cloud  2 points in this cell")
+  expect screen_after("{scene}hhhh").contains("1 point in this cell")
+  expect not screen_after("{scene}jj").contains("in this cell")
+}
+
 test "a notice says why a key did nothing, and lasts until the next key" {
   (typed, notice) = each(
     ("u", "nothing to undo"),
@@ -117,19 +161,6 @@ test "a notice says why a key did nothing, and lasts until the next key" {
 test "a key that works leaves no notice" {
   expect screen_after(each(" u", " uU")).contains("brush 15")
   expect screen_after(" l aw").contains("HOLDING 2")
-}
-
-test "the shading stars the strongest spot, and a point there does what was promised" {
-  shaded = screen_after("h ll m")
-  expect glyph_at(shaded, 40, 0) == '★' and glyph_at(shaded, 60, 100) == '█'
-  expect shaded.contains("at ★ (41, 0), +2.885")
-  expect screen_after("h ll * ").contains("slope +2.885")
-}
-
-test "m goes from the overall line to the group's, and then off" {
-  expect screen_after("c2m").contains("lowers  overall slope")
-  expect screen_after("c2mm").contains("No shading: the orange slope")
-  expect screen_after("c2mmm") == screen_after("c2")
 }
 
 // With fewer than 42 columns there's no plot.
@@ -153,6 +184,8 @@ test "all of the status can be read" (columns: WindowWidth, length: NameLength) 
   expect screen.words().list().join("").contains(status.words().list().join(""))
 }
 
+// Dialogs
+
 test "the help fits on a standard screen, and the key that closes it does nothing else" {
   expect screen_after("?").contains("Draw Your Own Data") and screen_after("?").contains("any key")
   expect screen_after("?c") == screen_after("")
@@ -168,27 +201,4 @@ test "any key closes a dialog and does nothing else, with or without Shift" (key
   session.send_keys("c{opener}")
   session.send_event(:key(key, each(:plain, :shift)))
   expect render(edit session, edit state) == screen_after("c") and not session.has_quit()
-}
-
-// Adds up what the plot shows, or returns none if a cell has too many points for a digit.
-fn points_shown(screen: Str) -> Int? {
-  var total = 0
-  for line in screen.lines()[..21] {
-    for glyph in line.pad_end(80).char_list()[4..45] {
-      if glyph == '#' { return none }
-      total += if glyph is '●' | '▲' | '■' | '◆' { 1 } else { Int(glyph.to_digit(10) else 0) }
-    }
-  }
-
-  total
-}
-
-test "whatever is typed, every point shows, and all of it can be undone" (choices: Choices) {
-  alphabet = "hjklHJKL1234 scv[]xXCuUdbgarRwWtTm*np\r".char_list()
-  typed = choices.map(choice => "{alphabet[choice % alphabet.size]}").join("")
-  var state = built_in()
-  shown = points_shown(type_keys(edit state, typed))
-  expect shown is none or shown == state.data().size
-  _ = type_keys(edit state, "u".repeat(choices.size))
-  expect state.data().is_empty()
 }
