@@ -13,6 +13,44 @@ with Env = FakeEnv.new(),
   Stdout, Console = FakeStdout.new(),
   Terminal = FakeTerminal.new()
 
+fn write(path: Str, contents: [u8]) { Fs.files[path] = copy contents }
+
+fn give_file(option: Str, path: Str, contents: [u8]) {
+  run_as_written()  // With a disk fault, it could rightly stop for another reason.
+  write(path, contents)
+  Env.arguments += [option, path]
+}
+
+fn give_lesson(contents: [u8], path: Str = "lessons/lesson.txt") {
+  give_file("--challenges", path, contents)
+}
+
+fn give_table(path: Str, contents: Str) { give_file("--open", path, contents) }
+
+fn give_week2() {
+  give_lesson(week2_text, path: "week2/lesson.txt")
+  write("week2/line.csv", line_csv)
+  write("week2/stray.csv", "x,y,group\n90,10,orange\n")
+}
+
+fn open_in_week2(path: Str, contents: Str = line_csv) {
+  give_week2()
+  give_table(path, contents)
+}
+
+fn stops_with(message: Str) -> Bool {
+  main() == 2 and Log.lines.any(line => line.contains(message)) and Stdout.out.is_empty()
+}
+
+// Returns what was on the screen just before the terminal was put back.
+fn last_frame() -> tui.Frame {
+  var pane = tui.Pane.new(80, 24, 0)
+  _ = pane.push(Stdout.out.cut_bytes("\x1b[?1049l").0)
+  pane.frame(0)
+}
+
+fn last_screen() -> Text { last_frame().text() }
+
 test "q quits, and the terminal is put back" {
   // If the q were lost, the program would rightly keep running.
   run_as_written()
@@ -47,19 +85,16 @@ test "it says so if there's no terminal" {
 }
 
 test "a teacher's challenges replace the built-in ones" {
-  run_as_written()
-  Env.arguments = ["--challenges", "week1.txt"]
-  Fs.files["week1.txt"] = copy "title: Two points\ngoal: n = 2".bytes
+  give_lesson("title: Two points\ngoal: n = 2", path: "week1.txt")
   Stdin.after(1s, "q")
   expect main() == 0 and Stdout.out.contains("Two points") and Stdout.out.contains("1/2")
 }
 
 test "challenges that can't be read stop the program before it draws" {
   Env.arguments = ["--challenges", "week1.txt"]
-  expect main() == 2 and Log.lines.any(line => line.contains("can't read the challenges"))
-  Fs.files["week1.txt"] = copy "title: Two points\ngoal: n is 2".bytes
-  expect main() == 2 and Log.lines.any(line => line.contains("line 2 of the challenges"))
-  expect Stdout.out.is_empty()
+  expect stops_with("can't read the challenges")
+  write("week1.txt", "title: Two points\ngoal: n is 2")
+  expect stops_with("line 2 of the challenges")
 }
 
 test "designs go in the folder that's asked for" {
@@ -80,20 +115,6 @@ test "an unknown option stops the program before it draws" {
   expect main() == 2 and Stdout.out.is_empty()
 }
 
-fn write(path: Str, text: Str) { Fs.files[path] = copy text.bytes }
-
-fn give_week2(text: Str = week2_text) {
-  run_as_written()  // With a disk fault, it could rightly stop for another reason.
-  Env.arguments = ["--challenges", "week2/lesson.txt"]
-  write("week2/lesson.txt", text)
-  write("week2/line.csv", line_csv)
-  write("week2/stray.csv", "x,y,group\n90,10,orange\n")
-}
-
-fn stops_with(message: Str) -> Bool {
-  main() == 2 and Log.lines.any(line => line.contains(message)) and Stdout.out.is_empty()
-}
-
 test "a bad row stops the program with its table and its line" {
   give_week2()
   row = each("12.5,40,blue", "101,40,blue", "10,40,red", "10,40")
@@ -103,7 +124,7 @@ test "a bad row stops the program with its table and its line" {
 
 test "a row that isn't UTF-8 is reported with its line too" {
   give_week2()
-  Fs.files["week2/line.csv"] = concat([line_csv, "10,", [0xa0], "40,blue\n"])
+  write("week2/line.csv", concat([line_csv, "10,", [0xa0], "40,blue\n"]))
   expect stops_with("line 7 of line.csv")
 }
 
@@ -124,40 +145,27 @@ test "each removed, or added with no table, stops the program with the goal's li
     ("n >= 1", "added = 1", "line 15 of the challenges"),
   )
 
-  give_week2(week2_text.replace(goal, mistaken))
+  give_week2()
+  write("week2/lesson.txt", week2_text.replace(goal, mistaken))
   expect stops_with(message)
 }
 
 test "a table is found from the folder of the file that names it" {
-  name = each("./data/my class.csv", "../week2/data/my class.csv", "/here/week2/data/my class.csv")
-  give_week2("title: T\nstart: {name}\ngoal: n > 0")
-  write("week2/data/my class.csv", line_csv)
+  name =
+    each("./data/my class.csv", "../lessons/data/my class.csv", "/here/lessons/data/my class.csv")
+  give_lesson("title: T\nstart: {name}\ngoal: n > 0")
+  write("lessons/data/my class.csv", line_csv)
   Stdin.after(1s, "eq")
   expect main() == 0 and Fs.files["designs/1-t-1.csv"] == line_csv
 }
 
 test "a spreadsheet's table opens, and is saved in the program's own form" {
-  give_week2("title: Sheet\nstart: sheet.csv\ngoal: added = 0")
-  write("week2/sheet.csv", "\u{feff}x,y\r\n10, 20\r\n10,20\r\n\r\n10,30\r\n")
+  give_lesson("title: Sheet\nstart: sheet.csv\ngoal: added = 0")
+  write("lessons/sheet.csv", "\u{feff}x,y\r\n10, 20\r\n10,20\r\n\r\n10,30\r\n")
   Stdin.after(1s, "eq")
   expect main() == 0
   expect Fs.files["designs/1-sheet-1.csv"] == "x,y,group\n10,20,blue\n10,20,blue\n10,30,blue\n"
 }
-
-fn open_in_week2(path: Str, contents: Str = line_csv) {
-  give_week2()
-  write(path, contents)
-  Env.arguments += ["--open", path]
-}
-
-// Returns what was on the screen just before the terminal was put back.
-fn last_frame() -> tui.Frame {
-  var pane = tui.Pane.new(80, 24, 0)
-  _ = pane.push(Stdout.out.cut_bytes("\x1b[?1049l").0)
-  pane.frame(0)
-}
-
-fn last_screen() -> Text { last_frame().text() }
 
 test "a saved table opens on its challenge, and e saves a new one beside it" {
   open_in_week2("designs/2-find-the-stray-1.csv")
@@ -186,10 +194,8 @@ test "a table that misses a goal opens, and e saves nothing" {
 const sheet_csv = "\u{feff}x,y\r\n10, 20\r\n10,20\r\n10,30\r\n"
 
 test "with no other option, a spreadsheet's table with no number opens in free play" {
-  run_as_written()  // With a disk fault, it could rightly stop.
   path = each("class/3-ann/sheet.csv", "3d.csv")
-  write(path, sheet_csv)
-  Env.arguments = ["--open", path]
+  give_table(path, sheet_csv)
   Stdin.after(1s, "eq")
   expect main() == 0 and last_screen().contains("9/9 Free play")
   expect last_screen().contains("all    n 3") and last_screen().contains("slope undefined")
@@ -198,9 +204,7 @@ test "with no other option, a spreadsheet's table with no number opens in free p
 }
 
 test "with no other option, a table's number is a built-in challenge's" {
-  run_as_written()  // With a disk fault, it could rightly stop.
-  write("4-mine.csv", sheet_csv)
-  Env.arguments = ["--open", "4-mine.csv"]
+  give_table("4-mine.csv", sheet_csv)
   Stdin.after(1s, "q")
   expect main() == 0 and last_screen().contains("4/9 Simpson's paradox")
   expect last_screen().contains("all    n 3") and not last_screen().contains("Solved!")
@@ -234,11 +238,12 @@ test "a table that lacks a locked point stops the program, and the point is name
 }
 
 test "the shading doesn't hide a point in any corner, with 16 colors or 256" {
-  run_as_written()  // With a disk fault, it could rightly stop.
   Env.vars["TERM"] = each("xterm", "screen", "linux", "xterm-256color")
   (group, mark) = each(("pink", "◆"), ("blue", "●"), ("orange", "▲"), ("green", "■"))
-  write("corners.csv", "x,y,group\n0,0,{group}\n100,100,{group}\n0,100,{group}\n100,0,{group}\n")
-  Env.arguments = ["--open", "corners.csv"]
+  give_table(
+    "corners.csv",
+    "x,y,group\n0,0,{group}\n100,100,{group}\n0,100,{group}\n100,0,{group}\n",
+  )
   Stdin.after(1s, "m")
   Stdin.after(2s, "q")
   expect main() == 0 and last_screen().contains("raises")
@@ -257,9 +262,9 @@ test "a table with quotes opens wherever one is read, and is saved without them"
   )
 
   key = each("start", "locked", "")
-  give_week2("title: T\ngoal: n > 0\n" + if key == "" { "" } else { "{key}: 1-r.csv" })
-  write("week2/1-r.csv", contents)
-  if key == "" { Env.arguments += ["--open", "week2/1-r.csv"] }
+  give_lesson("title: T\ngoal: n > 0\n" + if key == "" { "" } else { "{key}: 1-r.csv" })
+  write("lessons/1-r.csv", contents)
+  if key == "" { Env.arguments += ["--open", "lessons/1-r.csv"] }
   Stdin.after(1s, "eq")
   expect main() == 0 and Fs.files["designs/1-t-1.csv"] == "x,y,group\n10,20,blue\n{rows}"
 }
@@ -283,9 +288,8 @@ test "a quoted heading with another column is refused at its line" {
   expect stops_with("line 1 of r.csv")
 }
 
-fn give_lesson_with(apostrophe: [u8]) {
-  give_week2()
-  Fs.files["week2/lesson.txt"] = concat([
+fn lesson_with(apostrophe: [u8]) -> List<u8> {
+  concat([
     "title: One\ngoal: n > 1\n\ntitle: Two\nbrief: Don",
     apostrophe,
     "t stop.\ngoal: n > 2\n",
@@ -293,12 +297,12 @@ fn give_lesson_with(apostrophe: [u8]) {
 }
 
 test "a lesson that isn't UTF-8 stops the program with the line, and what to do" {
-  give_lesson_with([0x92])
+  give_lesson(lesson_with([0x92]))
   expect stops_with("line 5 of the challenges") and stops_with("must be saved as UTF-8")
 }
 
 test "a lesson that's UTF-8 shows its curly apostrophe" {
-  give_lesson_with("’")
+  give_lesson(lesson_with("’"))
   Stdin.after(1s, "n")
   Stdin.after(2s, "q")
   expect main() == 0 and last_screen().contains("Don’t stop.")
@@ -313,9 +317,8 @@ test "whatever a lesson's lines are, the first that isn't UTF-8 is the one repor
   rest: List<u8>,
   kind: u8,
 ) {
-  give_week2()
   (ending, comment) = each(("\n", ""), ("\r\n", "# "))
   good = before.map(line => line + ending).join("") + comment + start
-  Fs.files["week2/lesson.txt"] = concat([good, not_utf8[kind % not_utf8.size], ending, rest])
+  give_lesson(concat([good, not_utf8[kind % not_utf8.size], ending, rest]))
   expect stops_with("line {good.count("\n") + 1} of the challenges: this line isn't UTF-8")
 }
