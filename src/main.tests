@@ -51,6 +51,8 @@ fn last_frame() -> tui.Frame {
 
 fn last_screen() -> Text { last_frame().text() }
 
+// The terminal and the command line
+
 test "q quits, and the terminal is put back" {
   // If the q were lost, the program would rightly keep running.
   run_as_written()
@@ -84,19 +86,6 @@ test "it says so if there's no terminal" {
   expect main() == 1 and Log.lines.any(line => line.contains("can't use the terminal"))
 }
 
-test "a teacher's challenges replace the built-in ones" {
-  give_lesson("title: Two points\ngoal: n = 2", path: "week1.txt")
-  Stdin.after(1s, "q")
-  expect main() == 0 and Stdout.out.contains("Two points") and Stdout.out.contains("1/2")
-}
-
-test "challenges that can't be read stop the program before it draws" {
-  Env.arguments = ["--challenges", "week1.txt"]
-  expect stops_with("can't read the challenges")
-  write("week1.txt", "title: Two points\ngoal: n is 2")
-  expect stops_with("line 2 of the challenges")
-}
-
 test "designs go in the folder that's asked for" {
   run_as_written()
   Env.arguments = ["--out", "class/ann"]
@@ -114,6 +103,87 @@ test "an unknown option stops the program before it draws" {
   Env.arguments = ["--colour"]
   expect main() == 2 and Stdout.out.is_empty()
 }
+
+test "the shading doesn't hide a point in any corner, with 16 colors or 256" {
+  Env.vars["TERM"] = each("xterm", "screen", "linux", "xterm-256color")
+  (group, mark) = each(("pink", "◆"), ("blue", "●"), ("orange", "▲"), ("green", "■"))
+  give_table(
+    "corners.csv",
+    "x,y,group\n0,0,{group}\n100,100,{group}\n0,100,{group}\n100,0,{group}\n",
+  )
+  Stdin.after(1s, "m")
+  Stdin.after(2s, "q")
+  expect main() == 0 and last_screen().contains("raises")
+
+  // The sidebar has the group's mark too, but no background.
+  shown = last_frame()
+    .runs()
+    .flat_map(row => row.filter(run => run.text == mark and run.style.background is not :usual))
+  expect shown.size == 4 and shown.all(run => run.style.color != run.style.background)
+}
+
+// Reading a lesson
+
+test "a teacher's challenges replace the built-in ones" {
+  give_lesson("title: Two points\ngoal: n = 2", path: "week1.txt")
+  Stdin.after(1s, "q")
+  expect main() == 0 and Stdout.out.contains("Two points") and Stdout.out.contains("1/2")
+}
+
+test "challenges that can't be read stop the program before it draws" {
+  Env.arguments = ["--challenges", "week1.txt"]
+  expect stops_with("can't read the challenges")
+  write("week1.txt", "title: Two points\ngoal: n is 2")
+  expect stops_with("line 2 of the challenges")
+}
+
+test "each removed, or added with no table, stops the program with the goal's line" {
+  (goal, mistaken, message) = each(
+    ("blue removed = 0", "each removed = 0", "line 11 of the challenges"),
+    ("n >= 1", "added = 1", "line 15 of the challenges"),
+  )
+
+  give_week2()
+  write("week2/lesson.txt", week2_text.replace(goal, mistaken))
+  expect stops_with(message)
+}
+
+fn lesson_with(apostrophe: [u8]) -> List<u8> {
+  concat([
+    "title: One\ngoal: n > 1\n\ntitle: Two\nbrief: Don",
+    apostrophe,
+    "t stop.\ngoal: n > 2\n",
+  ])
+}
+
+test "a lesson that isn't UTF-8 stops the program with the line, and what to do" {
+  give_lesson(lesson_with([0x92]))
+  expect stops_with("line 5 of the challenges") and stops_with("must be saved as UTF-8")
+}
+
+test "a lesson that's UTF-8 shows its curly apostrophe" {
+  give_lesson(lesson_with("’"))
+  Stdin.after(1s, "n")
+  Stdin.after(2s, "q")
+  expect main() == 0 and last_screen().contains("Don’t stop.")
+}
+
+// A sequence that's cut short, too long for its character, a surrogate, or never UTF-8 at all.
+const not_utf8: List<List<u8>> = [[0xe2, 0x80], [0xc0, 0xaf], [0xed, 0xa0, 0x80], [0x92], [0xff]]
+
+test "whatever a lesson's lines are, the first that isn't UTF-8 is the one reported" (
+  before: List<Text>,
+  start: Text,
+  rest: List<u8>,
+  kind: u8,
+) {
+  (ending, comment) = each(("\n", ""), ("\r\n", "# "))
+  good = before.map(line => line + ending).join("") + comment + start
+  give_lesson(concat([good, not_utf8[kind % not_utf8.size], ending, rest]))
+  expect stops_with("line {good.count("\n") + 1} of the challenges: this line isn't UTF-8")
+}
+
+// Reading a lesson's tables
 
 test "a bad row stops the program with its table and its line" {
   give_week2()
@@ -139,17 +209,6 @@ test "a table that's missing or has no points stops the program with its name" {
   expect stops_with("can't read the table stray.csv")
 }
 
-test "each removed, or added with no table, stops the program with the goal's line" {
-  (goal, mistaken, message) = each(
-    ("blue removed = 0", "each removed = 0", "line 11 of the challenges"),
-    ("n >= 1", "added = 1", "line 15 of the challenges"),
-  )
-
-  give_week2()
-  write("week2/lesson.txt", week2_text.replace(goal, mistaken))
-  expect stops_with(message)
-}
-
 test "a table is found from the folder of the file that names it" {
   name =
     each("./data/my class.csv", "../lessons/data/my class.csv", "/here/lessons/data/my class.csv")
@@ -166,6 +225,8 @@ test "a spreadsheet's table opens, and is saved in the program's own form" {
   expect main() == 0
   expect Fs.files["designs/1-sheet-1.csv"] == "x,y,group\n10,20,blue\n10,20,blue\n10,30,blue\n"
 }
+
+// Opening a table
 
 test "a saved table opens on its challenge, and e saves a new one beside it" {
   open_in_week2("designs/2-find-the-stray-1.csv")
@@ -237,23 +298,7 @@ test "a table that lacks a locked point stops the program, and the point is name
   expect stops_with("the table 1-ann.csv lacks its challenge's locked point 40,45,blue")
 }
 
-test "the shading doesn't hide a point in any corner, with 16 colors or 256" {
-  Env.vars["TERM"] = each("xterm", "screen", "linux", "xterm-256color")
-  (group, mark) = each(("pink", "◆"), ("blue", "●"), ("orange", "▲"), ("green", "■"))
-  give_table(
-    "corners.csv",
-    "x,y,group\n0,0,{group}\n100,100,{group}\n0,100,{group}\n100,0,{group}\n",
-  )
-  Stdin.after(1s, "m")
-  Stdin.after(2s, "q")
-  expect main() == 0 and last_screen().contains("raises")
-
-  // The sidebar has the group's mark too, but no background.
-  shown = last_frame()
-    .runs()
-    .flat_map(row => row.filter(run => run.text == mark and run.style.background is not :usual))
-  expect shown.size == 4 and shown.all(run => run.style.color != run.style.background)
-}
+// Quotes in a table
 
 test "a table with quotes opens wherever one is read, and is saved without them" {
   (contents, rows) = each(
@@ -286,39 +331,4 @@ test "any other quote stops the program with the table's name and the line" {
 test "a quoted heading with another column is refused at its line" {
   open_in_week2("r.csv", `"","x","y"` + "\n1,10,20\n")
   expect stops_with("line 1 of r.csv")
-}
-
-fn lesson_with(apostrophe: [u8]) -> List<u8> {
-  concat([
-    "title: One\ngoal: n > 1\n\ntitle: Two\nbrief: Don",
-    apostrophe,
-    "t stop.\ngoal: n > 2\n",
-  ])
-}
-
-test "a lesson that isn't UTF-8 stops the program with the line, and what to do" {
-  give_lesson(lesson_with([0x92]))
-  expect stops_with("line 5 of the challenges") and stops_with("must be saved as UTF-8")
-}
-
-test "a lesson that's UTF-8 shows its curly apostrophe" {
-  give_lesson(lesson_with("’"))
-  Stdin.after(1s, "n")
-  Stdin.after(2s, "q")
-  expect main() == 0 and last_screen().contains("Don’t stop.")
-}
-
-// A sequence that's cut short, too long for its character, a surrogate, or never UTF-8 at all.
-const not_utf8: List<List<u8>> = [[0xe2, 0x80], [0xc0, 0xaf], [0xed, 0xa0, 0x80], [0x92], [0xff]]
-
-test "whatever a lesson's lines are, the first that isn't UTF-8 is the one reported" (
-  before: List<Text>,
-  start: Text,
-  rest: List<u8>,
-  kind: u8,
-) {
-  (ending, comment) = each(("\n", ""), ("\r\n", "# "))
-  good = before.map(line => line + ending).join("") + comment + start
-  give_lesson(concat([good, not_utf8[kind % not_utf8.size], ending, rest]))
-  expect stops_with("line {good.count("\n") + 1} of the challenges: this line isn't UTF-8")
 }
