@@ -1,4 +1,4 @@
-import ./helpers { at, line_points, locked, stray_points }
+import ./helpers { at, line_points, locked, stray_points, unlocked, without_lock }
 
 test "only the locked starting points lock a row, in whatever order the rows are" {
   start = locked(line_points) + stray_points
@@ -23,11 +23,11 @@ test "a locked point that's erased, moved, recolored or short of a copy is named
 fn crowded(data: [Point]) -> List<Point> { data.map(point => Point { ..point, x: 0, y: 0 }) }
 
 test "locking matches crossing the rows off by hand" (drawn: List<Point>, given: List<Point>) {
-  rows = crowded(drawn).map(row => Point { ..row, is_locked: false })
+  rows = unlocked(crowded(drawn))
   start = crowded(given)
   var expected = copy rows
   for point in start.filter(one => one.is_locked) {
-    free = expected.find(Point { ..point, is_locked: false }) else {
+    free = expected.find(without_lock(point)) else {
       expect with_locks_of(rows, start) fails LacksLocked { .. }
       return
     }

@@ -1,7 +1,7 @@
 // These tests read the plot's glyphs and colors, and compare them with the textbook's numbers.
 import colors { ColorSupport }
 import ./grid
-import ./helpers { Dozen, Scene, at, four_slopes }
+import ./helpers { Dozen, Scene, at, four_slopes, unlocked }
 import ./textbook { Fraction }
 
 // The standard screen's plot, a very coarse one, an uneven one, and the finest.
@@ -213,7 +213,7 @@ fn mark_color(cell: Cell) -> Color? {
 fn check_marks(scene: Scene, area: Grid, start: [Point] = []) {
   state = if start.is_empty() { scene.app() } else { scene.app_from(start) }
   (cells, screen) = (plotted(state, area), drawn(state, area))
-  data = start + scene.data.map(point => Point { ..point, is_locked: false })
+  data = start + unlocked(scene.data)
 
   // A later mean covers an earlier one.
   var means = Map<Int, Color>(), x_marks = Map<Int, Color>(), y_marks = Map<Int, Color>()

@@ -11,6 +11,10 @@ pub fn locked(data: [Point]) -> List<Point> {
   data.map(point => Point { ..point, is_locked: true })
 }
 
+pub fn unlocked(data: [Point]) -> List<Point> { data.map(without_lock) }
+
+pub fn without_lock(point: Point) -> Point { Point { ..point, is_locked: false } }
+
 pub type Dozen = List<Point> where it.size <= 12
 
 // What a student has on the screen.

@@ -1,6 +1,7 @@
 // These tests press keys, and compare the points with a plain model of NOTES.md's rules.
 import random
 import ./challenge { Challenge }
+import ./helpers { unlocked, without_lock }
 import ./points { Group, Point, Spot }
 import ./textbook
 
@@ -210,10 +211,10 @@ test "after a table is opened, the keys do what a plain model does" (
   number = each(0..4)
   var model = Model { starts: starts + [[]], number }
   locks = model.starts[number].filter(point => point.is_locked)
-  rows = (near_middle(own) + locks.reversed()).map(point => Point { ..point, is_locked: false })
+  rows = unlocked(near_middle(own) + locks.reversed())
   var opened = copy rows
   for lock in locks {
-    opened[opened.find(Point { ..lock, is_locked: false }) else panic("it has a row")] = lock
+    opened[opened.find(without_lock(lock)) else panic("it has a row")] = lock
   }
 
   model.versions = [opened]

@@ -1,11 +1,11 @@
 import random
 import ./designs
-import ./helpers { at }
+import ./helpers { at, unlocked }
 
 // A table doesn't say which points were locked.
 test "a saved table is read as the points that it was saved from" (data: List<Point>) {
   if data.is_empty() { return }
-  expect parse(designs.to_table(data)) == data.map(point => Point { ..point, is_locked: false })
+  expect parse(designs.to_table(data)) == unlocked(data)
 }
 
 test "a spreadsheet's table is read, and its points are blue if it has no groups" {
@@ -97,7 +97,7 @@ test "any other quote is refused at its line" (point: Point, places: List<u8>) {
 
   (data, mistake) = outcome(lines.join("\n"))
   if is_right {
-    expect data == [Point { ..point, is_locked: false }]
+    expect data == unlocked([point])
   } else {
     expect mistake is some(:bad_line(number, _)) and number == index + 1
   }
