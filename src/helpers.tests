@@ -62,6 +62,7 @@ pub const line_csv = "x,y,group\n30,40,blue\n40,45,blue\n50,50,blue\n60,55,blue\
 pub const line_points = at([(30, 40), (40, 45), (50, 50), (60, 55), (70, 60)])
 pub const stray_points = at([(90, 10)], :orange)
 
+// The two challenges of README.md, and then one that has no table.
 pub const week2_text = """
   title: Topple it
   locked: line.csv
@@ -89,3 +90,5 @@ pub fn week2() -> App {
 
   App.new(challenges, seed: 1)
 }
+
+pub fn readme_week2() -> App { App.new(week2().challenges[..2], seed: 1) }

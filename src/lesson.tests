@@ -83,6 +83,17 @@ test "a mistake is reported with its line" {
   expect parse("title: T\ngoal: n > 1\n{line}") fails Mistake { line_number: 3, problem }
 }
 
+test "a bad line is reported first, then a challenge with no goals, and then a missing table" {
+  (fourth_line, line_number, problem) = each(
+    ("goal: n is 2", 4, Problem.bad_condition),
+    ("", 3, Problem.no_goals),
+    ("goal: n = 2", 2, Problem.no_table),
+  )
+
+  text = "title: A\ngoal: added = 1\ntitle: B\n{fourth_line}"
+  expect parse(text) fails Mistake { line_number, problem }
+}
+
 test "a file has to start with a title" {
   expect parse(each("", "goal: n > 1")) fails Mistake { line_number: 1, problem: :no_title }
 }

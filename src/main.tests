@@ -93,6 +93,15 @@ test "designs go in the folder that's asked for" {
   expect main() == 0 and Fs.files["class/ann/free-play-1.csv"] == "x,y,group\n50,50,blue\n"
 }
 
+test "each e saves a new table, even of the same points" {
+  run_as_written()
+  Stdin.after(1s, "p eeq")
+  expect main() == 0
+  for number in [1, 2] {
+    expect Fs.files["designs/free-play-{number}.csv"] == "x,y,group\n50,50,blue\n"
+  }
+}
+
 test "Esc and a quick second key are two keys" {
   run_as_written()
   Stdin.after(1s, "p dk\x1beq")
@@ -271,6 +280,20 @@ test "with no other option, a table's number is a built-in challenge's" {
   expect last_screen().contains("all    n 3") and not last_screen().contains("Solved!")
 }
 
+test "a table whose name is a date opens by the date's first number" {
+  give_table("01-08-2027.csv", line_csv)
+  Stdin.after(1s, "q")
+  expect main() == 0
+  for text in ["1/9 Uphill", "✗ n >= 15  5", "✗ slope >= 2  0.500", "✓ r >= 0.7  1.000"] {
+    expect last_screen().contains(text)
+  }
+}
+
+test "a table whose name begins with a year has no challenge" {
+  give_table("2027-01-08.csv", line_csv)
+  expect stops_with("no such challenge")
+}
+
 test "a number that no challenge has stops the program with the table's name" {
   name = each("0-mine.csv", "4-mine.csv")
   open_in_week2(name)
@@ -285,6 +308,22 @@ test "a table that can't be opened stops the program with its name, and any bad 
 
   open_in_week2("2-ann.csv", contents)
   expect stops_with(message)
+}
+
+test "a heading in capitals, semicolons and bare carriage returns are refused at line 1" {
+  give_table("sheet.csv", each("X,Y\n1,2\n", "x;y\n1;2\n", "x,y\r1,2\r"))
+  expect stops_with("line 1 of sheet.csv")
+}
+
+test "an empty plot meets slope undefined, and its table is saved but doesn't open" {
+  give_lesson("title: Flat out\ngoal: slope undefined")
+  Stdin.after(1s, "eq")
+  expect main() == 0 and last_screen().contains("Solved!")
+  expect Fs.files["designs/1-flat-out-1.csv"] == "x,y,group\n"
+
+  Stdout.out.clear()
+  Env.arguments += ["--open", "designs/1-flat-out-1.csv"]
+  expect stops_with("has no points")
 }
 
 test "a table to open is looked for in the working folder, and not in the lesson's" {

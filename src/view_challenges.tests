@@ -2,7 +2,7 @@
 import system { FakeDisk }
 import ./app { App }
 import ./challenge
-import ./helpers { at, line_csv, line_points, locked, stray_points, week2 }
+import ./helpers { at, line_csv, line_points, locked, readme_week2, stray_points, week2 }
 import ./typing { glyph_at, quits_after, screen_after, to_stray, type_keys }
 
 with Fs, Disk, FileInfo, FileControl = FakeDisk.new()
@@ -86,6 +86,13 @@ test "a challenge with a table keeps its own points and undo history" {
   expect state.data() == locked(line_points) + at([(50, 50)])
   _ = type_keys(edit state, "u")
   expect state.data() == locked(line_points) and quits_after("q", state)
+}
+
+test "the group, the brush and the shading carry over to another plot" {
+  screen = screen_after("2]vmmn", readme_week2())
+  expect screen.contains("2/3 Find the stray")
+  expect screen.contains("▲ orange  (50, 50)  brush 20, falling cloud")
+  expect screen.contains("No shading: the orange slope")
 }
 
 test "starting points with no slope have no line, and say so" {

@@ -101,3 +101,9 @@ test "points that were turned past a column, or squeezed into one, still stretch
 
   expect state.data() == due
 }
+
+test "a column at the limit of stretching is refused as a column, until it's turned back" {
+  typed = " a" + "w".repeat(200) + "rw"
+  expect screen_after(typed).contains("A column has no width to stretch.")
+  expect screen_after("{typed}Rw").contains("That's as much as one hold can stretch.")
+}

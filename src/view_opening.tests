@@ -2,11 +2,11 @@
 import system { FakeDisk }
 import ./app { App }
 import ./designs
-import ./helpers { at, line_points, stray_points, week2 }
+import ./helpers { at, line_points, readme_week2, stray_points, week2 }
 import ./lesson
 import ./points { Point }
 import ./tables
-import ./typing { Choices, quits_after, type_keys }
+import ./typing { Choices, quits_after, screen_after, type_keys }
 
 with Fs, Disk, FileInfo, FileControl = FakeDisk.new()
 
@@ -36,6 +36,16 @@ test "a student carries on from an opened table, and C brings back the lesson's 
   screen = type_keys(edit state, "x")
   expect screen.contains("✗ removed = 1  2") and screen.contains("✗ blue removed = 0  1")
   expect not quits_after("q", state)
+}
+
+test "C is a step to undo if an opened table has the starting points in another order" {
+  var state = readme_week2()
+  state.open(1, stray_points + line_points)
+  screen = screen_after("Cu", state)
+  expect screen.lines()[22].starts_with("● blue  (50, 50)  brush 15")
+  expect screen.contains("✓ added = 0  0") and screen.contains("✗ removed = 1  0")
+  expect screen_after("Cuu", state).contains("nothing to undo") and quits_after("Cq", state)
+  expect screen_after("nCu", readme_week2()).contains("nothing to undo")
 }
 
 test "a table that misses a goal opens with its cross, and isn't saved" {

@@ -1,7 +1,7 @@
 // When q quits at once, and what it asks when it doesn't.
 import system { FakeDisk }
 import ./app { App }
-import ./helpers { week2 }
+import ./helpers { readme_week2, week2 }
 import ./points { Point }
 import ./typing { Choices, data_after, quits_after, screen_after, to_stray, type_keys }
 
@@ -40,6 +40,11 @@ test "q quits at once if undo would bring back nothing that's unsaved" {
   expect quits_after(each("Cq", "cuq", "pceCq"))
 }
 
+test "q looks back just one step from a cleared plot" {
+  expect quits_after("pcC eCq")
+  expect not quits_after("p eCcCq") and screen_after("p eCcCq").contains(undo_hint)
+}
+
 test "q asks about points that were just cleared away, and u brings them back" {
   expect screen_after(each("cCq", "cCCq", "cCuUq", " Xq", " xq")).contains(undo_hint)
   expect not quits_after(each("cCq", "cCCq", "cCuUq", " Xq", " xq", " hhhhh Xq"))
@@ -66,11 +71,9 @@ test "the question lists the unsaved plots if one of them is out of sight" {
 }
 
 test "a cleared plot that's out of sight is listed, unless its design was saved" {
-  readme_lesson = App.new(week2().challenges[..2], seed: 1)
-  var state = copy readme_lesson
-  screen = type_keys(edit state, "2* Cnq")
+  screen = screen_after("2* Cnq", readme_week2())
   expect screen.contains("Unsaved: 1/3 Topple it") and screen.count("Unsaved") == 1
-  expect screen.contains(undo_hint) and quits_after("2* eCnq", readme_lesson)
+  expect screen.contains(undo_hint) and quits_after("2* eCnq", readme_week2())
 }
 
 fn is_untouched(state: App) -> Bool {
@@ -86,7 +89,7 @@ test "after any keys, q asks just if a plot has unsaved points, or u would bring
   choices: Choices,
 ) {
   alphabet = " cxXCuUdlh\rnpe".char_list()
-  var state = App.new(week2().challenges[..2], seed: 1), saved = List.filled(3, List<Point>())
+  var state = readme_week2(), saved = List.filled(3, List<Point>())
   for choice in choices {
     key = alphabet[choice % alphabet.size]
     if type_keys(edit state, "{key}").contains("Saved ") and key == 'e' {
