@@ -81,14 +81,11 @@ pub const week2_text = """
   goal: n >= 1
   """
 
-pub fn week2() -> App {
-  challenges = lesson.parse_with_tables(week2_text, name => if name == "line.csv" {
-    line_points
-  } else {
-    stray_points
-  })
-
-  App.new(challenges, seed: 1)
+// Reads a lesson whose tables, if it has any, are line.csv and stray.csv.
+pub fn challenges_in(text: Str) -> List<Challenge> {
+  lesson.parse(text, name => if name == "line.csv" { line_points } else { stray_points })
 }
+
+pub fn week2() -> App { App.new(challenges_in(week2_text), seed: 1) }
 
 pub fn readme_week2() -> App { App.new(week2().challenges[..2], seed: 1) }

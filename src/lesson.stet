@@ -20,8 +20,18 @@ pub table Problem | message: LogLine {
 
 pub data Mistake { line_number: Int, problem: Problem }
 
+// A challenge that's being read, with the lines to report if it turns out to lack something.
+type Draft {
+  challenge: Challenge,
+  title_line: Int,
+  // The line of its first goal about `added` or `removed`.
+  needs_table_at: Int? = none,
+}
+
 pub fn built_in() -> List<Challenge> {
-  parse(built_in_text.utf8_lossy()) catch _ { panic("the built-in challenges are valid") }
+  parse(built_in_text.utf8_lossy(), _ => panic("the built-in challenges have no tables")) catch _ {
+    panic("the built-in challenges are valid")
+  }
 }
 
 pub fn decode(contents: [u8]) -> Str {
@@ -31,59 +41,61 @@ pub fn decode(contents: [u8]) -> Str {
   fail Mistake { line_number: index + 1, problem: :not_utf8 }
 }
 
-// Reads challenges that have no tables.
-pub fn parse(text: Str) -> List<Challenge> {
-  parse_with_tables(text, _ => panic("these challenges have no tables"))
-}
-
-pub fn parse_with_tables<E>(
-  text: Str,
-  read_table: fn(Str) -> List<Point> fails E,
-) -> List<Challenge> {
-  var challenges = List<Challenge>(), title_lines = List<Int>(), goal_lines = List<Int>()
+// Calls `read_table` with the name on each start: or locked: line.
+pub fn parse<E>(text: Str, read_table: fn(Str) -> List<Point> fails E) -> List<Challenge> {
+  var drafts = List<Draft>()
   for index, untrimmed in text.trim_prefix("\u{feff}").lines() {
-    line = untrimmed.trim()
+    (line, line_number) = (untrimmed.trim(), index + 1)
     if line.is_empty() or line.starts_with("#") { continue }
-    add_line(edit challenges, line, read_table) catch Problem(problem) {
-      fail Mistake { line_number: index + 1, problem }
+    add_line(edit drafts, line, line_number, read_table) catch Problem(problem) {
+      fail Mistake { line_number, problem }
     }
-
-    title_lines.grow_to(challenges.size, index + 1)
-    if line.starts_with("goal:") { goal_lines.push(index + 1) }
   }
 
-  if challenges.is_empty() { fail Mistake { line_number: 1, problem: :no_title } }
-  if challenges.find_where(one => one.goals.is_empty()) is some(at) {
-    fail Mistake { line_number: title_lines[at], problem: :no_goals }
-  }
-
-  // This waits until the end, since a goal may come before its challenge's tables.
-  lacks_table = challenges.flat_map(
-    one => one.goals.map(goal => goal.measure.needs_start() and not one.has_table())
-  )
-  if lacks_table.find(true) is some(at) {
-    fail Mistake { line_number: goal_lines[at], problem: :no_table }
-  }
-
+  check_complete(drafts)
+  var challenges = List<Challenge>()
+  for draft in take drafts { challenges.push(draft.challenge) }
   challenges
 }
 
+// This waits until every line is read, since a goal may come before its challenge's tables.
+fn check_complete(drafts: [Draft]) {
+  if drafts.is_empty() { fail Mistake { line_number: 1, problem: :no_title } }
+  if drafts.first_where(draft => draft.challenge.goals.is_empty()) is some(draft) {
+    fail Mistake { line_number: draft.title_line, problem: :no_goals }
+  }
+
+  for draft in drafts {
+    if draft.needs_table_at is some(line_number) and not draft.challenge.has_table() {
+      fail Mistake { line_number, problem: :no_table }
+    }
+  }
+}
+
 fn add_line<E>(
-  edit challenges: List<Challenge>,
+  edit drafts: List<Draft>,
   line: Str,
+  line_number: Int,
   read_table: fn(Str) -> List<Point> fails E,
 ) {
   (key, some(rest)) = line.cut(':') else fail Problem.unknown_line
   value = rest.trim()
   if key == "title" {
     if value.is_empty() { fail Problem.no_title }
-    return challenges.push(Challenge { title: value })
+    return drafts.push(Draft { challenge: Challenge { title: value }, title_line: line_number })
   }
 
-  edit current = challenges.last() else fail Problem.no_title
+  edit draft = drafts.last() else fail Problem.no_title
+  edit current = draft.challenge
   match key {
     "brief" => current.brief = "{current.brief} {value}".trim()
-    "goal" => current.goals.push(parse_goal(value.words().list()))
+    "goal" => {
+      goal = parse_goal(value.words().list())
+      current.goals.push(goal)
+      if goal.measure.needs_start() and draft.needs_table_at is none {
+        draft.needs_table_at = line_number
+      }
+    }
     "start" | "locked" => {
       if value.is_empty() { fail Problem.no_table_name }
       current.start += read_table(value).map(point => Point { ..point, is_locked: key == "locked" })

@@ -1,4 +1,4 @@
-import ./helpers { at, locked }
+import ./helpers { at, challenges_in, line_points, locked }
 import ./points { Point }
 
 test "a teacher's file is read, even one from Notepad" {
@@ -7,23 +7,19 @@ test "a teacher's file is read, even one from Notepad" {
   goals: List<Goal> = [
     Goal { scope: :overall, measure: :correlation, condition: :compared(:at_most, -0.5) },
   ]
-  expect parse(text) == [Challenge { title: "A: B", brief: "One. Two.", goals }]
+  expect challenges_in(text) == [Challenge { title: "A: B", brief: "One. Two.", goals }]
 }
-
-const one_point = at([(1, 2)])
-
-fn parse_any_tables(text: Str) -> List<Challenge> { parse_with_tables(text, _ => one_point) }
 
 fn is_each_change(goal: Goal) -> Bool {
   goal.scope is :each_group and goal.measure is :added | :removed
 }
 
 test "a goal is shown in words that mean the same" (goal: Goal) {
-  text = "title: T\ngoal: {goal_text(goal)}\nstart: t.csv"
+  text = "title: T\ngoal: {goal_text(goal)}\nstart: line.csv"
   if is_each_change(goal) {
-    expect parse_any_tables(text) fails Mistake { line_number: 2, problem: :each_change }
+    expect challenges_in(text) fails Mistake { line_number: 2, problem: :each_change }
   } else {
-    expect parse_any_tables(text)[0].goals == [goal]
+    expect challenges_in(text)[0].goals == [goal]
   }
 }
 
@@ -40,22 +36,22 @@ test "every goal in a file reaches its own challenge" (drafts: List<(Goal, List<
 
     has_table = goals.any(goal => goal.measure is :added | :removed)
     text.add("title: Week {index}\n")
-    if has_table { text.add("start: t.csv\n") }
+    if has_table { text.add("start: line.csv\n") }
     for goal in goals { text.add("goal: {goal_text(goal)}\n") }
     expected.push(Challenge {
       title: "Week {index}",
       goals,
-      start: if has_table { one_point } else { [] },
+      start: if has_table { line_points } else { [] },
     })
   }
 
-  expect parse_any_tables(text) == expected
+  expect challenges_in(text) == expected
 }
 
 // The round trips would pass even if two signs were swapped, since one table reads and writes them.
 test "each sign means what a teacher means by it" {
   (sign, passing) = each(("<", "1"), ("<=", "12"), ("=", "2"), (">=", "23"), (">", "3"))
-  attempted = parse("title: T\ngoal: n {sign} 2")[0]
+  attempted = challenges_in("title: T\ngoal: n {sign} 2")[0]
   counts = [1, 2, 3].filter(count => attempted.is_met(times(count, at([(0, 0)]))))
   expect counts.map(count => "{count}").join("") == passing
 }
@@ -80,7 +76,7 @@ test "a mistake is reported with its line" {
     // It's refused, since rounding it would change the challenge.
     ("goal: r > 0.9999999", Problem.bad_number),
   )
-  expect parse("title: T\ngoal: n > 1\n{line}") fails Mistake { line_number: 3, problem }
+  expect challenges_in("title: T\ngoal: n > 1\n{line}") fails Mistake { line_number: 3, problem }
 }
 
 test "a bad line is reported first, then a challenge with no goals, and then a missing table" {
@@ -91,16 +87,21 @@ test "a bad line is reported first, then a challenge with no goals, and then a m
   )
 
   text = "title: A\ngoal: added = 1\ntitle: B\n{fourth_line}"
-  expect parse(text) fails Mistake { line_number, problem }
+  expect challenges_in(text) fails Mistake { line_number, problem }
+}
+
+test "the first of a challenge's goals that needs a table is the one reported" {
+  text = "title: T\ngoal: n > 1\ngoal: removed = 1\ngoal: added = 1"
+  expect challenges_in(text) fails Mistake { line_number: 3, problem: :no_table }
 }
 
 test "a file has to start with a title" {
-  expect parse(each("", "goal: n > 1")) fails Mistake { line_number: 1, problem: :no_title }
+  expect challenges_in(each("", "goal: n > 1")) fails Mistake { line_number: 1, problem: :no_title }
 }
 
 test "a challenge starts from the points of its own tables, in the order listed" {
   text = "title: A\nstart: 2\ngoal: n > 1\nlocked: 1\nstart: 2\ntitle: B\ngoal: n > 1"
-  challenges = parse_with_tables(text, name => at([(if name == "1" { 1 } else { 2 }, 0)]))
+  challenges = parse(text, name => at([(if name == "1" { 1 } else { 2 }, 0)]))
   expect challenges.map(one => one.start)
     == [at([(2, 0)]) + locked(at([(1, 0)])) + at([(2, 0)]), []]
 }

@@ -79,7 +79,7 @@ fn load_table(lesson_file: cli.File, name: Str) -> List<Point> {
 fn load_challenges(file: cli.File?) -> List<Challenge> {
   given = file else return lesson.built_in()
   contents = io.read(given.path())
-  lesson.parse_with_tables(lesson.decode(contents), name => load_table(given, name))
+  lesson.parse(lesson.decode(contents), name => load_table(given, name))
 }
 
 fn open_table(edit app: App, file: cli.File) {

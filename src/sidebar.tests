@@ -1,6 +1,6 @@
 // These tests read the sidebar's text, and compare it with the textbook's numbers.
 import ./challenge { Challenge, Measure, Relation }
-import ./helpers { Dozen, Scene, at, four_slopes }
+import ./helpers { Dozen, Scene, at, challenges_in, four_slopes }
 import ./textbook
 
 // The screen is large enough that nothing wraps or scrolls.
@@ -71,7 +71,7 @@ test "a worked example" {
 }
 
 fn card_for(goals: [Text], data: [Point]) -> List<Text> {
-  challenges = lesson.parse("title: T\n" + goals.map(goal => "goal: {goal}\n").join(""))
+  challenges = challenges_in("title: T\n" + goals.map(goal => "goal: {goal}\n").join(""))
   lines_for(Scene { data }.app(challenges))[1..goals.size + 2]
 }
 

@@ -95,11 +95,8 @@ test "whatever is saved opens on its own challenge, and meets it" (
   first: List<Point>,
   second: List<Point>,
 ) {
-  challenges = lesson.parse_with_tables(loose_lesson, name => if name == "first" {
-    first + line_points
-  } else {
-    second
-  })
+  challenges =
+    lesson.parse(loose_lesson, name => if name == "first" { first + line_points } else { second })
 
   alphabet = "hjkl12 cxXCuagrw\r".char_list()
   typed = choices.map(choice => "{alphabet[choice % alphabet.size]}").join("")

@@ -2,7 +2,7 @@
 import system { FakeDisk }
 import ./app { App }
 import ./challenge
-import ./lesson
+import ./helpers { challenges_in }
 import ./typing { free_play, screen_after, type_keys }
 
 with Fs, Disk, FileInfo, FileControl = FakeDisk.new()
@@ -22,7 +22,7 @@ test "a key that closes a dialog doesn't save" {
 test "tables for r > 0 and r < 0 have their challenges' numbers" {
   Fs.files["designs/r-0-1.csv"] = copy "an old table".bytes
   text = "title: r > 0\ngoal: r > 0\ntitle: r < 0\ngoal: r < 0"
-  var state = App.new(lesson.parse(text), seed: 1)
+  var state = App.new(challenges_in(text), seed: 1)
   expect type_keys(edit state, " lk e").contains("Saved 1-r-0-1.csv in")
   expect type_keys(edit state, "lk e").contains("Saved 1-r-0-2.csv in")
   expect type_keys(edit state, "Cnhhjj lj e").contains("Saved 2-r-0-1.csv in")
@@ -34,7 +34,7 @@ test "tables for r > 0 and r < 0 have their challenges' numbers" {
 
 test "in a long lesson, a design is judged by the challenge that it's numbered as" {
   text = List.filled_by(30, at => "title: Week {at + 1}\ngoal: n = {at + 1}\n").join("")
-  var state = App.new(lesson.parse(text), seed: 1)
+  var state = App.new(challenges_in(text), seed: 1)
   for number in 1..=30 {
     screen = type_keys(edit state, " e")
     expect screen.contains("{number}/31 Week {number} ")
@@ -46,7 +46,7 @@ test "in a long lesson, a design is judged by the challenge that it's numbered a
 test "whatever the titles are, a table's name says which challenge it met" (drawn: List<Text>) {
   long = "a".repeat(100)
   titles = drawn + drawn + ["Free play", "1 Free play", "?", "!", "{long}b", "{long}c"]
-  goals = lesson.parse("title: T\ngoal: n > 0")[0].goals
+  goals = challenges_in("title: T\ngoal: n > 0")[0].goals
   var state = App.new(titles.map(title => challenge.Challenge { title, goals }), seed: 1)
 
   // Each challenge's table has as many points as its number, and free play comes last.
