@@ -243,18 +243,7 @@ pub fn App.pick_up(edit self, selection: Selection) {
 
 pub fn App.reshape(edit self, change: Reshape) {
   edit held = @held else return
-  if held.reshape(change) { return }
-  @notice = if held.shaping.is_flat_for(change) {
-    if change is :wider | :narrower {
-      "A column has no width to stretch."
-    } else {
-      "A row has no height to stretch."
-    }
-  } else if held.shaping.after(change) is none {
-    "That's as much as one hold can stretch. Put the points down first."
-  } else {
-    "That would push a point off the plot."
-  }
+  held.reshape(change) catch refusal { @notice = refusal.notice }
 }
 
 pub fn App.put_down(edit self) {

@@ -6,7 +6,7 @@ part hold_proofs
 
 import ./points { Coordinate, Offset, Point, Spot, max_coordinate }
 import ./rounding { Halves }
-import ./shaping { Reshape, Shaping }
+import ./shaping { Layout, Refusal, Reshape, Shaping }
 import ./stats
 
 // The held points' steps from their pivot, added up.
@@ -22,7 +22,7 @@ pub type Hold {
   pub readonly lean: Lean,
   // For each point, how far it was from that mean, or none if it isn't held.
   pub readonly offsets: List<Offset?>,
-  pub readonly shaping: Shaping = Shaping.new(),
+  shaping: Shaping = Shaping.new(),
 }
   claim @offsets.size == @data.size
   // On each axis, the held points' mean is within 1 of `pivot + lean / count`.
@@ -154,22 +154,31 @@ pub fn Hold.drag(edit self, right: Int, up: Int) {
   @pivot = Spot { x: @pivot.x + across, y: @pivot.y + upward }
 }
 
-// Returns false, and changes nothing, if a point would leave the plot, it's too much stretching, or
-// the latest turn left nothing to stretch.
-pub fn Hold.reshape(edit self, change: Reshape) -> Bool {
+// Fails with a Refusal, and changes nothing, if the change can't be made.
+pub fn Hold.reshape(edit self, change: Reshape) {
   claim only_moves_held(old self, self) and @pivot == old @pivot and @lean == old @lean
-  claim result or identical(self, old self)
+  claim if fails { identical(self, old self) }
 
-  if @shaping.is_flat_for(change) { return false }
-  next = @shaping.after(change) else return false
+  next = @shaping.after(change, @layout())
   right = next.applied_to(Offset { x: 1.0, y: 0.0 })
   up = next.applied_to(Offset { x: 0.0, y: 1.0 })
-  xs = @steps_on_axis(right.x, up.x, @lean.x) else return false
-  ys = @steps_on_axis(right.y, up.y, @lean.y) else return false
-  @data = @laid_out(xs, ys) else return false
+  xs = @steps_on_axis(right.x, up.x, @lean.x) else fail Refusal.off_plot
+  ys = @steps_on_axis(right.y, up.y, @lean.y) else fail Refusal.off_plot
+  @data = @laid_out(xs, ys) else fail Refusal.off_plot
   @shaping = next
-  @shaping.note_layout(is_column: xs.min() == xs.max(), is_row: ys.min() == ys.max())
-  true
+}
+
+fn Hold.layout(self) -> Layout {
+  first = @offsets.find_where(offset => offset is not none) else panic("a hold has a point")
+  var is_column = true, is_row = true
+  for at in first..@data.size {
+    if not @holds(at) { continue }
+    if @data[at].x != @data[first].x { is_column = false }
+    if @data[at].y != @data[first].y { is_row = false }
+    if not (is_column or is_row) { break }
+  }
+
+  Layout { is_column, is_row }
 }
 
 // Returns the held points' steps from the pivot, on an axis that takes this much of each offset's x

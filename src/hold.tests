@@ -5,27 +5,33 @@ const cloud = at([(40, 45), (47, 58), (50, 50), (51, 50), (51, 50), (63, 52)])
 
 fn hold_all(data: [Point]) -> Hold { pick_up(data, _ => true) else panic("there are points") }
 
+// Makes the change if it can, and otherwise returns why it can't.
+fn Hold.attempt(edit self, change: Reshape) -> Refusal? {
+  @reshape(change) catch refusal { return refusal }
+  none
+}
+
 test "there's nothing to hold if no point is chosen" { expect pick_up(cloud, _ => false) is none }
 
 test "a quarter turn goes around the mean" {
   var held = hold_all(at([(40, 50), (60, 50)]))
-  for _ in 0..18 { expect held.reshape(:turn_left) }
+  for _ in 0..18 { expect held.reshape(:turn_left) succeeds }
   expect held.data == at([(50, 40), (50, 60)])
 }
 
 test "a full turn brings each point back" {
   var held = hold_all(cloud)
-  for _ in 0..72 { expect held.reshape(:turn_right) }
+  for _ in 0..72 { expect held.reshape(:turn_right) succeeds }
   expect held.data == cloud
 }
 
 test "a cloud that's squeezed into a line can be stretched out again" {
   (squeeze, stretch) = each((Reshape.narrower, Reshape.wider), (Reshape.shorter, Reshape.taller))
   var held = hold_all(cloud)
-  for _ in 0..40 { expect held.reshape(squeeze) }
+  for _ in 0..40 { expect held.reshape(squeeze) succeeds }
   totals = stats.sums(held.data)
   expect totals.correlation() is none and (totals.slope() is none) == (squeeze is :narrower)
-  for _ in 0..40 { expect held.reshape(stretch) }
+  for _ in 0..40 { expect held.reshape(stretch) succeeds }
   expect held.data == cloud
 }
 
@@ -38,7 +44,7 @@ test "a drag stops at the edge without squashing the cloud" {
 
 test "a turn or a stretch off the plot is refused" {
   var held = hold_all(at([(0, 0), (100, 100)]))
-  expect not held.reshape(each(:turn_left, :turn_right, :wider, :taller))
+  expect held.attempt(each(:turn_left, :turn_right, :wider, :taller)) == :off_plot
 }
 
 test "dragging everything leaves the slope and r exactly as they were" (
@@ -55,14 +61,14 @@ test "dragging everything leaves the slope and r exactly as they were" (
 test "a drag reaches the edge after a turn around a mean that ends in .5" {
   // This turn leaves both of them at y = 50.5.
   var held = hold_all(at([(50, 51), (51, 50)]))
-  for _ in 0..9 { expect held.reshape(:turn_left) }
+  for _ in 0..9 { expect held.reshape(:turn_left) succeeds }
   expect held.data == at([(50, 51), (51, 51)])
   for _ in 0..11 { held.drag(0, 5) }
   expect held.data == at([(50, 100), (51, 100)])
 
   // They still turn around the same place, so turning back leaves them as they started.
   held.drag(0, -49)
-  for _ in 0..9 { expect held.reshape(:turn_right) }
+  for _ in 0..9 { expect held.reshape(:turn_right) succeeds }
   expect held.data == at([(50, 51), (51, 50)])
 }
 
@@ -74,7 +80,11 @@ test "it makes no difference whether points are dragged before or after they're 
   // Four changes and a drag of 25 keep this cloud away from the edge.
   var first = hold_all(cloud), second = hold_all(cloud)
   first.drag(right / 5, up / 5)
-  for change in changes.first_items(4) { expect first.reshape(change) and second.reshape(change) }
+  for change in changes.first_items(4) {
+    expect first.reshape(change) succeeds
+    expect second.reshape(change) succeeds
+  }
+
   second.drag(right / 5, up / 5)
   expect first.data == second.data
 }
@@ -135,6 +145,10 @@ fn are_flat_for(shown: [Point], change: Reshape) -> Bool {
   }
 }
 
+fn flat_refusal(stretch: Reshape) -> Refusal {
+  if stretch is :wider | :narrower { :no_width } else { :no_height }
+}
+
 // Held points follow their unrounded shape. Only the edge or the limit refuses a change, or a
 // column or a row that the latest turn left.
 fn check_changes(data: [Point], changes: [Reshape]) {
@@ -148,12 +162,16 @@ fn check_changes(data: [Point], changes: [Reshape]) {
     next = steps.map(((x, y)) => modeled(x, y, change))
     is_flat = standing.find_last_where(is_turn) is some(turn)
       and are_flat_for(shown_after[standing[..turn + 1]], change)
-    if is_flat or is_over_limit(standing_after(standing, change)) {
-      expect not held.reshape(change)
-    } else if held.reshape(change) {
+    refusal = held.attempt(change)
+    if is_flat {
+      expect refusal == flat_refusal(change)
+    } else if is_over_limit(standing_after(standing, change)) {
+      expect refusal == :over_limit
+    } else if refusal is none {
       steps = next
       standing = standing_after(standing, change)
     } else {
+      expect refusal == :off_plot
       expect next.any(
         ((x, y)) => max((pivot_x + x - 50.0).abs(), (pivot_y + y - 50.0).abs()) > 50.499999
       )
@@ -180,7 +198,7 @@ type Distance = Int where 0 <= it <= 20
 fn Hold.repeat(edit self, change: Reshape, presses: Int) -> Int {
   var taken = 0
   for _ in 0..presses {
-    if @reshape(change) { taken += 1 }
+    if @attempt(change) is none { taken += 1 }
   }
 
   taken
@@ -235,7 +253,7 @@ test "no stretches give a slope or an r to points that a turn left without one" 
 ) {
   var turned = hold_all(slanted(right, up))
   for _ in 0..36 {
-    expect turned.reshape(:turn_left)
+    expect turned.reshape(:turn_left) succeeds
     left = stats.sums(turned.data)
     if left.correlation() is not none { continue }
     var held = copy turned
@@ -284,8 +302,9 @@ test "stretches from before a turn count toward a hold's limit" {
 test "a lone point is both a column and a row, once it's been turned" {
   var held = hold_all(at([(50, 50)]))
   stretch = each(Reshape.wider, :narrower, :taller, :shorter)
-  expect held.reshape(stretch) and held.reshape(:turn_left) and not held.reshape(stretch)
-  expect held.reshape(:turn_right) and held.reshape(stretch)
+  expect held.attempt(stretch) is none and held.attempt(:turn_left) is none
+  expect held.attempt(stretch) == flat_refusal(stretch)
+  expect held.attempt(:turn_right) is none and held.attempt(stretch) is none
 }
 
 test "a cloud can be squeezed any number of times, and stretched out again" {
@@ -334,7 +353,7 @@ test "the held points' mean stays within 1 of where it was dragged" (
         due = (due.0 + held.totals().0 - before.0, due.1 + held.totals().1 - before.1)
       }
       :reshape(change, presses) => for _ in 0..presses {
-        _ = held.reshape(change)
+        _ = held.attempt(change)
         (x, y) = held.totals()
         expect (x - due.0).abs() <= held.count() and (y - due.1).abs() <= held.count()
       }
@@ -361,7 +380,8 @@ test "whatever was done to a cloud, 60 squeezes make it one column or row" (
 
   before = copy held.data
   squeeze = each(Reshape.narrower, Reshape.shorter)
-  taken = if held.shaping.is_flat_for(squeeze) { 0 } else { 60 }
+  var probe = copy held
+  taken = if probe.attempt(squeeze) == flat_refusal(squeeze) { 0 } else { 60 }
   expect held.repeat(squeeze, 60) == taken
   first = held.data[0]
   expect held.data == before.map(point => if squeeze is :narrower {
@@ -384,5 +404,6 @@ test "a quarter turn keeps a cloud's exact shape, wherever its mean is" (cluster
 
 test "a stretch that ends on a half goes the same distance each way" {
   var held = hold_all(at([(45, 50), (55, 50)]))
-  expect held.reshape(:wider) and held.data == at([(44, 50), (56, 50)])
+  expect held.reshape(:wider) succeeds
+  expect held.data == at([(44, 50), (56, 50)])
 }

@@ -1,6 +1,9 @@
 // Makes a change many times, and returns how many of those were within the limit.
 fn Shaping.repeat(edit self, change: Reshape, presses: Int) -> Int {
-  for taken in 0..presses { self = @after(change) else return taken }
+  for taken in 0..presses {
+    self = @after(change, Layout {}) catch :over_limit { return taken }
+  }
+
   presses
 }
 
