@@ -274,7 +274,7 @@ test "only the points in hand are highlighted" {
   cells = plotted(state, standard)
   highlighted = List
     .filled_by(cells.size, place => place)
-    .filter(place => cells[place].style.background == faint_ink)
+    .filter(place => cells[place].style.background == held_paper)
   expect highlighted == [place_of(65, 5, standard), place_of(68, 40, standard)]
 }
 

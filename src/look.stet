@@ -39,3 +39,4 @@ pub const raising: [Color; 4] = [:numbered(52), :numbered(88), :numbered(124), :
 pub const lowering: [Color; 4] = [:numbered(17), :numbered(18), :numbered(19), :numbered(21)]
 
 pub const star: Color = :numbered(226)
+pub const white: Color = :numbered(231)

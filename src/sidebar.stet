@@ -139,7 +139,7 @@ fn shading_legend(state: App, totals: Sums) {
 }
 
 fn swatch(text: Str, background: Color) -> Run {
-  Run { text: " {text} ", style: Style { color: :numbered(231), background } }
+  Run { text: " {text} ", style: Style { color: look.white, background } }
 }
 
 fn caption(text: Str) -> Run { Run { text, style: look.muted } }
