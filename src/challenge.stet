@@ -1,5 +1,5 @@
 // A teacher's challenge, and how it's judged.
-part verdicts
+part challenge_proofs
 
 import ./changes
 import ./exact { Exact, Side, Target }
@@ -92,7 +92,7 @@ pub fn Goal.value_for(self, data: [Point], start: [Point], subject: Group?) -> E
 }
 
 pub fn Goal.holds_for(self, data: [Point], start: [Point], subject: Group?) -> Bool {
-  // This ties a goal to the verdicts that are proved in verdicts.stet.
+  // This ties a goal to the verdicts that are proved in challenge_proofs.stet.
   claim if subject is none {
     result == @condition.accepts(@measure.value_for(data, start))
   }
