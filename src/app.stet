@@ -9,6 +9,7 @@ import ./points { Group, Point, Spot, have_same_locks, locked_in }
 import ./shaping { Reshape }
 import ./stats { Sums }
 import ./tilt
+import ./locks
 
 const free_play = Challenge { title: "Free play", brief: "Draw whatever you like." }
 
@@ -66,9 +67,9 @@ pub fn App.new(challenges: [Challenge], seed: Int) -> App {
 // the challenge's locked points isn't among them.
 pub fn App.open(edit self, index: Size, rows: [Point]) {
   proved require @held is none and index < @challenges.size
-  claim succeeds == changes.has_rows_for_locks(rows, (old @challenges)[index].start)
+  claim succeeds == locks.has_rows_for_locks(rows, (old @challenges)[index].start)
   claim if succeeds {
-    @challenge_index == index and changes.differ_only_in_locks(@data(), rows)
+    @challenge_index == index and locks.differ_only_in_locks(@data(), rows)
   }
 
   // There's nothing to undo or to lose, and the lesson and the other plots are as they were.
@@ -79,7 +80,7 @@ pub fn App.open(edit self, index: Size, rows: [Point]) {
   claim @challenges == old @challenges
   claim every other, plot in old @plots { other == @plot_index() or @plots[other] == plot }
 
-  data = changes.with_locks_of(rows, @challenges[index].start)
+  data = locks.with_locks_of(rows, @challenges[index].start)
   @challenge_index = index
   @plots[@plot_index()] = Plot { history: History.new(data), last_saved: data }
 }

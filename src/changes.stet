@@ -1,13 +1,13 @@
 // Compares two sets of points by position and color, whatever their order.
-import ./points { Group, Point, have_same_locks, locked_in, max_coordinate }
+import ./points { Group, Point, max_coordinate }
 
 const side = max_coordinate + 1
-const kinds = side * side * Group.all.size
+pub const kinds = side * side * Group.all.size
 
 // Two points match just when they're of one kind.
-fn kind_of(point: Point) -> Size { (Int(point.group) * side + point.y) * side + point.x }
+pub fn kind_of(point: Point) -> Size { (Int(point.group) * side + point.y) * side + point.x }
 
-spec fn copies(data: [Point], of: Point) -> Int {
+pub spec fn copies(data: [Point], of: Point) -> Int {
   data.count(point => point.x == of.x and point.y == of.y and point.group == of.group)
 }
 
@@ -39,55 +39,6 @@ pub fn unmatched(data: [Point], others: [Point]) -> Size {
 
 pub fn are_same(data: [Point], others: [Point]) -> Bool {
   unmatched(data, others) == 0 and unmatched(others, data) == 0
-}
-
-pub data LacksLocked { point: Point }
-
-pub spec fn has_rows_for_locks(rows: [Point], start: [Point]) -> Bool {
-  every one: Point { copies(locked_in(start), one) <= copies(rows, one) }
-}
-
-pub spec fn differ_only_in_locks(data: [Point], rows: [Point]) -> Bool {
-  data.size == rows.size and every at in 0..rows.size {
-    data[at].x == rows[at].x and data[at].y == rows[at].y and data[at].group == rows[at].group
-  }
-}
-
-// A table doesn't say which of its points are locked, so each locked point of `start` locks the
-// first free row that matches it.
-pub fn with_locks_of(rows: [Point], start: [Point]) -> List<Point> {
-  claim succeeds == has_rows_for_locks(rows, start)
-  claim if succeeds {
-    differ_only_in_locks(result, rows) and have_same_locks(result, start)
-  }
-
-  var wanted = List.filled(kinds, 0), data = List<Point>()
-  for at, point in start {
-    invariant every one: Point { wanted[kind_of(one)] == copies(locked_in(start[..at]), one) }
-
-    if point.is_locked { wanted[kind_of(point)] += 1 }
-  }
-
-  for at, row in rows {
-    invariant differ_only_in_locks(data, rows[..at])
-    invariant every one: Point {
-      wanted[kind_of(one)] == max(copies(locked_in(start), one) - copies(rows[..at], one), 0)
-    }
-
-    invariant every one: Point {
-      copies(locked_in(data), one) + wanted[kind_of(one)] == copies(locked_in(start), one)
-    }
-
-    is_locked = wanted[kind_of(row)] > 0
-    if is_locked { wanted[kind_of(row)] -= 1 }
-    data.push(Point { ..row, is_locked })
-  }
-
-  if start.first_where(point => wanted[kind_of(point)] > 0) is some(point) {
-    fail LacksLocked { point }
-  }
-
-  data
 }
 
 // So `added = 0` lets no new point through, even one that's stacked on a starting point.
