@@ -1,7 +1,7 @@
 // The program's state, and what a student can do to it. It knows nothing about the screen.
 import random { Rng }
 import ./brush { Brush }
-import ./challenge { Challenge }
+import ./challenge { Challenge, free_play, free_play_index }
 import ./changes
 import ./history { History }
 import ./hold { Hold }
@@ -10,8 +10,6 @@ import ./shaping { Reshape }
 import ./stats { Sums }
 import ./tilt
 import ./locks
-
-const free_play = Challenge { title: "Free play", brief: "Draw whatever you like." }
 
 const nothing_in_reach = "There's no point under the brush."
 const only_locked = "Those points are locked."
@@ -90,7 +88,7 @@ pub fn App.challenge(self) -> read Challenge { @challenges[@challenge_index] }
 pub fn App.challenge_number(self) -> Size { @challenge_index + 1 }
 
 fn plot_for(challenges: [Challenge], index: Size) -> Size {
-  if challenges[index].has_table() { index } else { challenges.size - 1 }
+  if challenges[index].has_table() { index } else { free_play_index(challenges) }
 }
 
 pub fn App.plot_index(self) -> Size { plot_for(@challenges, @challenge_index) }

@@ -6,7 +6,6 @@ import ./exact { Exact, Side, Target }
 import ./points { Group, Point }
 import ./stats
 
-// A challenge with no goals is free play.
 pub data Challenge {
   title: Text,
   brief: Text = "",
@@ -16,6 +15,16 @@ pub data Challenge {
 }
 
 pub fn Challenge.has_table(self) -> Bool { not @start.is_empty() }
+
+pub const free_play = Challenge { title: "Free play", brief: "Draw whatever you like." }
+
+// Each of a teacher's challenges has a goal.
+pub fn Challenge.is_free_play(self) -> Bool { @goals.is_empty() }
+
+// Free play is put after the teacher's challenges, so this finds it at once.
+pub fn free_play_index(challenges: [Challenge]) -> Size {
+  challenges.find_last_where(one => one.is_free_play()) else panic("free play is always there")
+}
 
 pub data Goal { scope: Scope, measure: Measure, condition: Condition }
 

@@ -1,7 +1,7 @@
 // Saves successful designs as CSV tables, under names that say which challenge they met.
 import io
 import unicode
-import ./challenge { Challenge }
+import ./challenge { Challenge, free_play_index }
 import ./points { Point }
 
 // This leaves room for the numbers, within any file system's limit on a name.
@@ -45,7 +45,7 @@ pub fn save(folder: Path, challenge_number: Size, attempted: Challenge, data: [P
   claim before io.save_new(_, _, wait) { wait <= 2s }
 
   if not attempted.is_met(data) { fail NotMet {} }
-  prefix = if attempted.goals.is_empty() { "" } else { "{challenge_number}-" }
+  prefix = if attempted.is_free_play() { "" } else { "{challenge_number}-" }
   (stem, text) = (file_stem(attempted.title), to_table(data))
   io.make_folders(folder)
   var number = 0, busy_names = 0
@@ -67,14 +67,14 @@ pub fn save(folder: Path, challenge_number: Size, attempted: Challenge, data: [P
 }
 
 // Returns the position of the challenge that a table's own name gives, or none if its number is no
-// challenge's. Free play is the last of `count`, and takes the names with no number in front.
-pub fn challenge_named_by(path: Str, count: Size) -> Size? {
-  require count > 0
-  claim if result is some(index) { index < count }
+// challenge's. Free play has no number, and takes the names with none in front.
+pub fn challenge_named_by(path: Str, challenges: [Challenge]) -> Size? {
+  claim if result is some(index) { index < challenges.size }
 
   (prefix, rest) = (path.cut_last('/').1 else path).cut('-')
   is_numbered = rest is not none and not prefix.is_empty() and prefix.bytes.all(c => c.is_digit())
-  if not is_numbered { return count - 1 }
-  number = try prefix.parse_digits(10)
-  if 1 <= number < count { number - 1 } else { none }
+  if not is_numbered { return free_play_index(challenges) }
+  number = try Size.of(try prefix.parse_digits(10))
+  named = try challenges.get(number - 1)
+  if named.is_free_play() { none } else { number - 1 }
 }

@@ -2,7 +2,7 @@ import csv
 import sim
 import system { FakeDisk }
 import tasks
-import ./challenge { Goal }
+import ./challenge { Goal, free_play }
 import ./helpers { at }
 
 with Fs, Disk, FileInfo, FileControl = FakeDisk.new()
@@ -30,22 +30,25 @@ test "any title makes a plain file name" {
   expect file_stem("é".repeat(999)).size == max_stem_bytes
 }
 
+fn lesson_of(count: Size) -> List<Challenge> { List.filled(count, rising) + [free_play] }
+
 test "digits and a hyphen at the start of a table's own name give its challenge" {
   name = each("2-find-the-stray-1.csv", "2-free-play-1.csv", "2-3-x.csv", "002-ann.csv", "2-")
   folder = each("", "./", "/", "class/3-ann/", "3-ann/")
-  expect challenge_named_by("{folder}{name}", 4) == 1
-  expect challenge_named_by("1-a.csv", 4) == 0 and challenge_named_by("3-a.csv", 4) == 2
-  expect challenge_named_by("12-a.csv", 31) == 11
+  expect challenge_named_by("{folder}{name}", lesson_of(3)) == 1
+  expect challenge_named_by("1-a.csv", lesson_of(3)) == 0
+    and challenge_named_by("3-a.csv", lesson_of(3)) == 2
+  expect challenge_named_by("12-a.csv", lesson_of(30)) == 11
 }
 
 test "any other name is free play's" {
   name = each("free-play-1.csv", "3d.csv", "3d-1.csv", "2", "2.csv", "-2-a", "+2-a", " 2-a", "٢-a")
-  expect challenge_named_by(each("", "3-ann/") + name, 4) == 3
+  expect challenge_named_by(each("", "3-ann/") + name, lesson_of(3)) == 3
 }
 
 test "a number that no challenge has is refused, and so is free play's" {
   number = each("0", "00", "4", "5", "18446744073709551618")
-  expect challenge_named_by("{number}-mine.csv", 4) is none
+  expect challenge_named_by("{number}-mine.csv", lesson_of(3)) is none
 }
 
 test "a design that misses the challenge isn't saved" {

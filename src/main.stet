@@ -87,7 +87,7 @@ fn open_table(edit app: App, file: cli.File) {
 
   name = file.text()
   rows = read_table(file.path(), name)
-  index = designs.challenge_named_by(file.setting().path_text(), app.challenges.size)
+  index = designs.challenge_named_by(file.setting().path_text(), app.challenges)
     else fail BadTable {
       message: "the table {name} starts with a number, but there's no such challenge",
     }

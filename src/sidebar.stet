@@ -41,7 +41,7 @@ fn challenge_card(state: App) {
   ui.styled_text([number, Run { text: current.title, style: look.strong }, caption("  n next")])
   if not current.brief.is_empty() { ui.text(current.brief) }
   for goal in current.goals { goal_row(goal, state.data(), current.start) }
-  if not current.goals.is_empty() and current.is_met(state.data()) {
+  if not current.is_free_play() and current.is_met(state.data()) {
     solved_banner()
   } else {
     ui.separator()

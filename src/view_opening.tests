@@ -106,7 +106,7 @@ test "whatever is saved opens on its own challenge, and meets it" (
     if state.challenge().is_met(state.data()) {
       (path, contents) =
         Fs.files.map((name, bytes) => (name, bytes)).last() else panic("it's saved")
-      expect designs.challenge_named_by(path, 4) == index
+      expect designs.challenge_named_by(path, state.challenges) == index
       var later = App.new(challenges, seed: 2)
       later.open(index, tables.parse(contents.utf8_lossy()))
       expect later.challenge().is_met(later.data()) and designs.to_table(later.data()) == contents
