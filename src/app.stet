@@ -2,9 +2,9 @@
 import random { Rng }
 import ./brush { Brush }
 import ./challenge { Challenge, free_play, free_play_index }
-import ./changes
 import ./history { History }
 import ./hold { Hold }
+import ./plot { Plot, Risk }
 import ./points { Group, Point, Spot, have_same_locks, locked_in }
 import ./shaping { Reshape }
 import ./stats { Sums }
@@ -19,8 +19,6 @@ pub type Shading = off | overall | group
 
 pub type Dialog = help | confirm_quit
 pub type Selection = nearest | under_brush | group | everything
-
-pub data Plot { history: History, last_saved: List<Point> = [] }
 
 pub type App {
   pub readonly cursor: Spot = Spot { x: 50, y: 50 },
@@ -38,27 +36,42 @@ pub type App {
   pub readonly challenges: List<Challenge>,
   pub readonly challenge_index: Size = 0,
   pub dialog: Dialog? = none,
-  // One for each challenge. A challenge with no table leaves its own empty, and uses free play's.
-  pub readonly plots: List<Plot>,
+  // Each plot is under the index of its owner, which is a challenge with a table, or free play.
+  pub readonly plots: Map<Size, Plot>,
   rng: Rng,
 }
-  claim @plots.size == @challenges.size and @challenge_index < @challenges.size
+  claim @challenge_index < @challenges.size
   claim @challenges.last() == free_play
-  // Each plot has exactly the locked points that it started with.
-  claim every index, plot in @plots { plot.history.has_locks_of(@challenges[index].start) }
+  // Each challenge has a plot, and there's no other.
+  claim every index in 0..@challenges.size { @plots.has(plot_for(@challenges, index)) }
+  claim every index, _ in @plots {
+    index < @challenges.size and plot_for(@challenges, index) == index
+  }
+  // Each plot starts from its owner's points, and has exactly their locked ones.
+  claim every index, plot in @plots {
+    plot.start == @challenges[index].start and plot.history.has_locks_of(@challenges[index].start)
+  }
+
   // Nothing is drawn, erased or undone under points that are in hand, so putting them down or back
   // can't lose any.
   claim if @held is some(held) {
     held.is_move_of(@plots[plot_for(@challenges, @challenge_index)].history.current)
   }
 
-pub fn App.new(challenges: [Challenge], seed: Int) -> App {
-  all = challenges + [free_play]
-  App {
-    challenges: all,
-    plots: all.map(one => Plot { history: History.new(one.start) }),
-    rng: random.new(seed),
+pub fn App.new(take challenges: List<Challenge>, seed: Int) -> App {
+  challenges.push(free_play)
+  var plots = Map<Size, Plot>()
+  for index, one in challenges {
+    invariant every at: Size {
+      plots.has(at) == (at < index and plot_for(challenges, at) == at)
+    }
+
+    invariant every at, plot in plots { plot == Plot.new(challenges[at].start) }
+
+    if plot_for(challenges, index) == index { plots[index] = Plot.new(one.start) }
   }
+
+  App { challenges, plots, rng: random.new(seed) }
 }
 
 // Starts on a challenge, with a table's points as its plot's last saved design. It fails if one of
@@ -80,13 +93,16 @@ pub fn App.open(edit self, index: Size, rows: [Point]) {
 
   data = locks.with_locks_of(rows, @challenges[index].start)
   @challenge_index = index
-  @plots[@plot_index()] = Plot { history: History.new(data), last_saved: data }
+  edit opened = @plot()
+  opened.history = History.new(data)
+  opened.last_saved = data
 }
 
 pub fn App.challenge(self) -> read Challenge { @challenges[@challenge_index] }
 
 pub fn App.challenge_number(self) -> Size { @challenge_index + 1 }
 
+// A challenge with no table uses free play's plot.
 fn plot_for(challenges: [Challenge], index: Size) -> Size {
   if challenges[index].has_table() { index } else { free_play_index(challenges) }
 }
@@ -297,28 +313,14 @@ pub fn App.data_of(self, index: Size) -> [Point] {
   if index == @plot_index() { @data() } else { @plots[index].history.current }
 }
 
-// Such points hold none of the student's work.
-fn App.is_blank(self, index: Size, data: [Point]) -> Bool {
-  data.is_empty() or changes.are_same(data, @challenges[index].start)
-}
+// Returns what quitting would lose, by the index of each plot that has something to lose.
+pub fn App.plots_at_risk(self) -> Map<Size, Risk> {
+  claim result.is_empty() == every index, plot in @plots { plot.risk(@data_of(index)) is none }
 
-fn App.is_unsaved(self, index: Size, data: [Point]) -> Bool {
-  data != @plots[index].last_saved and not @is_blank(index, data)
-}
+  var risks = Map<Size, Risk>()
+  for index, plot in @plots {
+    if plot.risk(@data_of(index)) is some(risk) { risks[index] = risk }
+  }
 
-// Says whether a plot is blank, and undo would bring unsaved points back.
-pub fn App.is_cleared(self, index: Size) -> Bool {
-  if not @is_blank(index, @data_of(index)) { return false }
-  history = @plots[index].history
-
-  // Points in hand may have been dragged back to the start, and undo puts them back first.
-  if not @is_blank(index, history.current) { return @is_unsaved(index, history.current) }
-  @is_unsaved(index, history.after_undo())
-}
-
-// Returns the positions of the plots whose points would be lost by quitting.
-pub fn App.unsaved_plots(self) -> List<Size> {
-  List
-    .filled_by(@plots.size, index => Size(index))
-    .filter(index => @is_unsaved(index, @data_of(index)) or @is_cleared(index))
+  risks
 }

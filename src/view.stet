@@ -56,9 +56,9 @@ fn help_dialog(edit state: App) {
 fn quit_or_ask(edit state: App) {
   // It quits without asking just when there's nothing to lose.
   claim (ui.quit called)
-    == every index in 0..(old state).plots.size { has_nothing_to_lose(old state, index) }
+    == every index, _ in (old state).plots { has_nothing_to_lose(old state, index) }
 
-  if state.unsaved_plots().is_empty() { ui.quit() } else { state.dialog = :confirm_quit }
+  if state.plots_at_risk().is_empty() { ui.quit() } else { state.dialog = :confirm_quit }
 }
 
 spec fn is_empty_or_start(data: [Point], start: [Point]) -> Bool {
@@ -76,14 +76,14 @@ spec fn has_nothing_to_lose(state: App, index: Size) -> Bool {
 
 fn quit_dialog(edit state: App) {
   ui.dialog("quit", "Quit without saving these points?", () => {
-    unsaved = state.unsaved_plots()
-    if unsaved.any(index => index != state.plot_index()) {
-      for index in unsaved {
+    at_risk = state.plots_at_risk()
+    if at_risk.any((index, _) => index != state.plot_index()) {
+      for index, _ in at_risk {
         ui.text("Unsaved: {index + 1}/{state.challenges.size} {state.challenges[index].title}")
       }
     }
 
-    if unsaved.any(index => state.is_cleared(index)) {
+    if at_risk.any((_, risk) => risk is :cleared) {
       ui.text("Some were cleared, but undo brings them back.")
     }
 
