@@ -31,7 +31,7 @@ There are none.
 - **Rounding held points.** Each is shown, judged and saved at the nearest spot to its unrounded place. A half goes away from the mean if that's a whole spot, and otherwise up.
 - **Columns and rows.** Held points whose x values are all within ⅓ of their mean are one column at the rounded mean, so 60 presses of `W` make any cloud a column. Such a column stretches back to its old shape, and one that was picked up as a column stays one. Whether a turn left a column, which can't be stretched, goes by the whole numbers on the screen. If later turns cancel out, or make a full circle, the turn before them decides. The same goes for rows, and a lone point is both.
 - **Locked points.** They count like any other. Erasing and picking up pass over them, and a key that finds only locked points says so.
-- **Changing the challenge.** The cursor, the group, the brush, the spray and the shading carry over. The sidebar goes back to its top, which it does at no other time.
+- **Changing the challenge.** The cursor, the group, the brush, the spray and the shading carry over. The sidebar goes back to its top, which drawing and dragging never make it do.
 - **Crowded cells.** A cell with several points shows their count, or `#` from ten up, in white if their groups differ. The status line has the full count for the cursor's cell, and how many are locked, if any are.
 - **What covers what.** Points cover lines, means and the star. The current lines cover the starting points' line, which is gray and crosses the whole plot.
 - **Shading.** To "tilt the line most" is to make the largest change in the slope, up or down, and not in the angle. A cell is shaded for its strongest spot, in fifths of the strongest anywhere, and the weakest fifth is left bare. A tie for the star goes to the leftmost spot, and then the lowest.

@@ -136,6 +136,7 @@ The compiler proves these rules for every input. Each also depends on jobs that 
 - **No drawing or editing key changes a plot that's out of sight,** or its undo history, and changing the challenge changes no plot.
 - **Opening a table puts just its rows on the plot,** in order, with nothing to undo, and changes no other plot. Each of the challenge's locked points locks one matching row, and no other row is locked. A missing locked point is always noticed, and never reported by mistake.
 - **`q` quits without asking** exactly when no plot has unsaved points, and no plot that's empty or back at its start would get unsaved points back from one undo. Points are unsaved unless they're the plot's starting points or its last saved design. `e` counts a design as saved only once the save has succeeded.
+- **No spot would change the slope more than the starred one,** for the overall line or the chosen group's, whichever is shaded.
 
 The proofs don't rule out a crash. Wherever it isn't proved that a coordinate is from 0 to 100, that's checked as the program runs.
 
